@@ -1,0 +1,84 @@
+// The order of the pages. Page 1 lies on the right, so odd pages are right pages.
+import time { Date, YearMonth }
+import ./binder { Side }
+import ./calendar { DateRange, Week, Weekday }
+
+// Two pages that are read together.
+pub type Spread = month(YearMonth) | week(Week)
+
+pub type Page = title(Text) | notes | half(Spread, Side)
+
+// Returns the side of the page at this index, which is one less than its number.
+pub fn side_at(index: Size) -> Side {
+  if index % 2 == 0 { :right } else { :left }
+}
+
+pub type Book { pub readonly pages: List<Page> }
+  // Each half of a spread lies on its own side, and the other half faces it.
+  claim every index, page in @pages {
+    if page is :half(spread, side) {
+      side == side_at(index) and match side {
+        :left => index + 1 < @pages.size and @pages[index + 1] == :half(spread, :right)
+        :right => index > 0 and @pages[index - 1] == :half(spread, :left)
+      }
+    }
+  }
+
+fn Book.add_single(edit self, take page: Page) {
+  require page is not :half(_, _)
+
+  @pages.push(page)
+}
+
+// Adds a note page if the next page wouldn't otherwise lie on this side.
+fn Book.turn_to(edit self, side: Side) {
+  if side_at(@pages.size) != side { @add_single(:notes) }
+}
+
+fn Book.add_spread(edit self, spread: Spread) {
+  @turn_to(:left)
+  @pages.push(:half(spread, :left))
+  @pages.push(:half(spread, :right))
+}
+
+// `Week.columns` claims that such a page has exactly one column for the day, if it's in the range.
+pub spec fn has_column_for(page: Page, day: Int) -> Bool {
+  page is :half(:week(week), side) and calendar.is_on_side(day, week, side)
+}
+
+// Puts the pages in order. A month's spread comes just before the first week that has one of its
+// dates.
+pub fn plan(range: DateRange, first_weekday: Weekday, title: Text?) -> Book {
+  claim every day: Int {
+    if range.has_day(day) { result.pages.count(page => has_column_for(page, day)) == 1 }
+  }
+
+  claim result.pages.size % 2 == 0
+
+  var book = Book { pages: [] }
+  if title is some(text) { book.add_single(:title(text)) }
+
+  first_week = calendar.week_of(range.first, first_weekday)
+  var week = first_week
+  while week.start <= range.last.day_number() {
+    invariant first_week.start <= week.start
+    invariant every day: Int {
+      book.pages.count(page => has_column_for(page, day))
+        == if first_week.start <= day < week.start { 1 } else { 0 }
+    }
+
+    for month in months_begun(week, range) { book.add_spread(:month(month)) }
+    book.add_spread(:week(week))
+    week = Week { start: week.start + 7 }
+  }
+
+  book.turn_to(:right)  // The last sheet has a back too.
+  book
+}
+
+// Returns the months whose first date in the range is in this week.
+fn months_begun(week: Week, range: DateRange) -> List<YearMonth> {
+  week.dates(range)
+    .filter(date => date == range.first or date.day == 1)
+    .map(date => date.year_month())
+}
