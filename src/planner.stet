@@ -1,0 +1,12 @@
+// All that the user supplies.
+import ./binder { Binder }
+import ./calendar { DateRange, Weekday }
+import ./clock { Span }
+
+pub data Planner {
+  title: Text?,
+  binder: Binder,
+  range: DateRange,
+  first_weekday: Weekday,
+  working_hours: Span,
+} where binder.has_room()

@@ -1,0 +1,54 @@
+import ./samples { dates }
+
+const required = "dates: 2027\npage: 95 x 171 mm\nholes: 22, 149 mm\nhole inset: 6 mm\n"
+
+fn refusal(text: Str) -> Text {
+  _ = parse(text) catch invalid { return "{invalid.line else 0}: {invalid.message}" }
+  "accepted"
+}
+
+test "four settings are enough" {
+  expect parse(required) == Planner {
+    title: none,
+    binder: Binder {
+      width: 95_000,
+      height: 171_000,
+      holes: [22_000, 149_000],
+      hole_diameter: 6000,
+      hole_inset: 6000,
+      margin: 5000,
+    },
+    range: dates("2027-01-01", "2027-12-31"),
+    first_weekday: :monday,
+    working_hours: Span { start: 480, end: 1080 },
+  }
+}
+
+test "the other settings, in a file from Windows" {
+  found = parse(
+    "\u{feff}# Mine\r\n\r\n Title : Ada: 2027 | #1\r\nhours: 7:30-16:00\r\nweek starts: sun\r\n"
+      + "margin: 3 mm\r\nhole diameter: 0.25 in\r\n{required}"
+  )
+  expect found.title == "Ada: 2027 | #1"
+  expect found.working_hours == Span { start: 450, end: 960 }
+  expect found.first_weekday == :sunday
+  expect found.binder.margin == 3000 and found.binder.hole_diameter == 6350
+}
+
+test "a mistake in a setting is reported with its line" {
+  expect refusal("") == "0: a line such as 'dates: 2027' is missing"
+  expect refusal(required + "page: 1 x 1 mm") == "5: 'page' was already given on line 2"
+  expect refusal("\ntitle:") == "2: 'title' needs a value"
+  expect refusal("page: 95 mm")
+    == "1: expected a width and a height, such as 95 x 171 mm, but found '95 mm'"
+  expect refusal("hours: 9:00-9:00")
+    == "1: expected hours that end after they start, but found '9:00-9:00'"
+  expect refusal("color: red").starts_with("1: expected 'SETTING: VALUE' (title, dates, page,")
+}
+
+test "a binder that can't work is refused" {
+  expect refusal(required.replace("149", "169"))
+    == "3: the hole at 169 mm doesn't fit on a page that's 171 mm tall"
+  expect refusal(required + "margin: 30 mm")
+    == "2: the holes and margins leave 35 x 111 mm to write on, and a week needs 40 x 55 mm"
+}
