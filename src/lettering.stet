@@ -1,0 +1,82 @@
+// Measures and wraps text. SVG can't wrap, so the widths come from the metrics that Helvetica,
+// Arial and Liberation Sans share.
+import unicode
+
+// In thousandths of the font's size, from the space to the tilde.
+const ascii_widths: [Int; 95] = [
+  278, 278, 355, 556, 556, 889, 667, 191, 333, 333, 389, 584, 278, 333, 278, 278,
+  556, 556, 556, 556, 556, 556, 556, 556, 556, 556, 278, 278, 584, 584, 584, 556,
+  1015, 667, 667, 722, 722, 667, 611, 778, 722, 278, 500, 667, 556, 833, 722, 778,
+  667, 778, 722, 667, 611, 722, 667, 944, 667, 667, 611, 278, 278, 278, 469, 556,
+  333, 556, 556, 500, 556, 556, 278, 556, 556, 222, 222, 500, 222, 833, 556, 556,
+  556, 556, 333, 500, 278, 556, 500, 722, 500, 500, 500, 334, 260, 334, 584,
+]
+
+// Beyond ASCII this is an estimate, which errs on the wide side for most characters.
+fn char_width(c: Char) -> Int {
+  if c is ' '..='~' { return ascii_widths[Int(c) - Int(' ')] }
+  if c == '–' { return 556 }
+
+  match unicode.char_width(c) {
+    0 => 0
+    1 => if unicode.is_lower(c) { 700 } else { 1000 }
+    else => 1250
+  }
+}
+
+// Returns the width of a line in a font of this size.
+pub fn width(text: Str, size: Int) -> Int {
+  var thousandths = 0
+  for c in text.chars { thousandths += char_width(c) }
+  (thousandths * size).ceil_div(1000)
+}
+
+// Returns the distance from one line of text to the next.
+pub fn line_height(size: Int) -> Int { size * 6 / 5 }
+
+// Reports whether `wrap` would keep every word whole.
+pub fn words_fit(text: Str, size: Int, max_width: Int) -> Bool {
+  text.words().all(word => width(word, size) <= max_width)
+}
+
+// Breaks text into lines at its spaces, and inside any word that's too wide for a line of its own.
+pub fn wrap(text: Str, size: Int, max_width: Int) -> List<Text> {
+  var lines = List<Text>()
+  for word in text.words() {
+    if edit lines.last() is some(line) and width("{line} {word}", size) <= max_width {
+      line.add(" {word}")
+    } else {
+      lines.append(split_word(word, size, max_width))
+    }
+  }
+
+  lines
+}
+
+// Each piece has at least one character, even if that's too wide.
+fn split_word(word: Str, size: Int, max_width: Int) -> List<Text> {
+  var pieces = List<Text>()
+  for grapheme in unicode.graphemes(word) {
+    if edit pieces.last() is some(piece) and width("{piece}{grapheme}", size) <= max_width {
+      piece.add(grapheme)
+    } else {
+      pieces.push(grapheme)
+    }
+  }
+
+  pieces
+}
+
+// Returns the text if it fits on one line, and otherwise its start and an ellipsis. Returns none if
+// there's no room for even one of its characters.
+pub fn shorten(text: Str, size: Int, max_width: Int) -> Text? {
+  if width(text, size) <= max_width { return text }
+
+  var start = ""
+  for grapheme in unicode.graphemes(text) {
+    if width("{start}{grapheme}…", size) > max_width { break }
+    start.add(grapheme)
+  }
+
+  if start.is_blank() { none } else { "{start.trim_end()}…" }
+}
