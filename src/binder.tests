@@ -1,11 +1,4 @@
-const personal = Binder {
-  width: 95 * mm,
-  height: 171 * mm,
-  holes: [22 * mm, 149 * mm],
-  hole_diameter: 5 * mm,
-  hole_inset: 6 * mm,
-  margin: 4 * mm,
-}
+import ./samples { personal }
 
 test "the inner margin clears the holes, and changes sides" {
   expect personal.writing_area(:right)

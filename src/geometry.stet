@@ -13,6 +13,16 @@ pub fn Rect.width(self) -> Int { @right - @left }
 
 pub fn Rect.height(self) -> Int { @bottom - @top }
 
+// Moves each edge outward, or inward if `amount` is negative.
+pub fn Rect.grown(self, amount: Int) -> Rect {
+  Rect {
+    left: @left - amount,
+    top: @top - amount,
+    right: @right + amount,
+    bottom: @bottom + amount,
+  }
+}
+
 // Returns a length in millimeters, as in "12.5".
 pub fn in_mm(length: Int) -> Text { Millimeters.units(length).text().without_trailing_zeros() }
 

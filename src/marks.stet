@@ -1,0 +1,39 @@
+// What a page is drawn with. Pages are laid out as lists of marks, and only then written as SVG.
+import ./geometry { Rect }
+
+pub type Mark = line(Pen, Rect) | box(Paint, Rect) | label(Label)
+
+pub table Pen | color: Str | thickness: Int {
+  accent      | "#2f4b6e"  | 300
+  border      | "#8e99a6"  | 160
+  ruling      | "#bcc4cd"  | 120
+  faint       | "#e1e5ea"  | 100
+}
+
+pub table Paint | fill: Str | outline: Str {
+  shade         | "#f2f4f6" | "none"
+}
+
+// What a text is for. Its name becomes the text's class in the SVG.
+pub table Role | color: Str {
+  heading      | "#2f4b6e"
+  caption      | "#66717e"
+  page_number  | "#66717e"
+}
+
+// The point of a text that's at its x.
+pub type Anchor = start | middle | end
+
+pub data Label { role: Role, text: Text, size: Int, x: Int, baseline: Int, anchor: Anchor = :start }
+
+pub fn across(pen: Pen, left: Int, right: Int, y: Int) -> Mark {
+  :line(pen, Rect { left, top: y, right, bottom: y })
+}
+
+// Rules lines to write on, from one gap below the top.
+pub fn ruled_lines(area: Rect, gap: Int) -> List<Mark> {
+  List.filled_by(
+    max(area.height(), 0) / gap,
+    row => across(:ruling, area.left, area.right, area.top + (row + 1) * gap),
+  )
+}

@@ -1,0 +1,56 @@
+// Writes a page as SVG, in which one unit is a millimeter.
+import markup
+import ./binder { Binder, Side }
+import ./geometry { Rect, in_mm }
+import ./marks { Label, Mark }
+
+// Lets a line on the edge of the writing area keep its thickness. It's far less than the clearance
+// around a hole.
+const pen_allowance = 200
+
+// The marks are clipped to the writing area, so that not even a font that's wider than expected can
+// reach a hole. Outside it are only guides for cutting and punching.
+pub fn page(paper: Binder, side: Side, marks: [Mark]) -> Text {
+  (width, height) = (in_mm(paper.width), in_mm(paper.height))
+  clip = paper.writing_area(side).grown(pen_allowance)
+  holes = paper.holes.map(y => hole(paper, side, y))
+  document: Html = """
+    <svg xmlns="http://www.w3.org/2000/svg" width="{width}mm" height="{height}mm" viewBox="0 0 {width} {height}">
+    <rect class="paper" width="{width}" height="{height}" fill="#fff" stroke="#bcc4cd" stroke-width="0.2"/>
+    {holes}<clipPath id="writing-area"><rect x="{in_mm(clip.left)}" y="{in_mm(clip.top)}" width="{in_mm(clip.width())}" height="{in_mm(clip.height())}"/></clipPath>
+    <g clip-path="url(#writing-area)" font-family="Helvetica, Arial, 'Liberation Sans', sans-serif" text-rendering="geometricPrecision">
+    {marks.map(element)}</g>
+    </svg>
+
+    """
+  document.xml()
+}
+
+fn hole(paper: Binder, side: Side, y: Int) -> Html {
+  """
+    <circle class="hole" cx="{in_mm(paper.hole_x(side))}" cy="{in_mm(y)}" r="{in_mm(paper.hole_diameter / 2)}" fill="none" stroke="#bcc4cd" stroke-width="0.12"/>
+
+    """
+}
+
+fn element(mark: Mark) -> Html {
+  match mark {
+    :line(pen, ends) => """
+      <line x1="{in_mm(ends.left)}" y1="{in_mm(ends.top)}" x2="{in_mm(ends.right)}" y2="{in_mm(ends.bottom)}" stroke="{pen.color}" stroke-width="{in_mm(pen.thickness)}"/>
+
+      """
+    :box(paint, area) => """
+      <rect class="{paint.name}" x="{in_mm(area.left)}" y="{in_mm(area.top)}" width="{in_mm(area.width())}" height="{in_mm(area.height())}" fill="{paint.fill}" stroke="{paint.outline}" stroke-width="0.15"/>
+
+      """
+    :label(label) => text_element(label)
+  }
+}
+
+fn text_element(label: Label) -> Html {
+  (x, y) = (in_mm(label.x), in_mm(label.baseline))
+  """
+    <text class="{label.role.name}" x="{x}" y="{y}" font-size="{in_mm(label.size)}" text-anchor="{label.anchor.name}" fill="{label.role.color}">{label.text}</text>
+
+    """
+}

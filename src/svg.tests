@@ -1,0 +1,18 @@
+import ./samples { personal }
+
+test "a page has its real size, and its holes on the bound edge" {
+  right = page(personal, :right, [])
+  expect right.contains(`width="95mm" height="171mm" viewBox="0 0 95 171"`)
+  expect right.contains(`cx="6" cy="22" r="2.5"`) and right.contains(`cx="6" cy="149"`)
+  expect page(personal, :left, []).contains(`cx="89" cy="22"`)
+}
+
+test "marks are clipped to the writing area" {
+  expect page(personal, :right, []).contains(`<rect x="10.3" y="3.8" width="80.9" height="163.4"/>`)
+  expect page(personal, :left, []).contains(`<rect x="3.8" y="3.8" width="80.9" height="163.4"/>`)
+}
+
+test "text can't break the XML" {
+  label = Label { role: :caption, text: "R&D <b>\u{1}", size: 2000, x: 0, baseline: 0 }
+  expect page(personal, :right, [:label(label)]).contains(">R&amp;D &lt;b&gt;\u{fffd}</text>")
+}
