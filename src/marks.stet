@@ -30,6 +30,10 @@ pub fn across(pen: Pen, left: Int, right: Int, y: Int) -> Mark {
   :line(pen, Rect { left, top: y, right, bottom: y })
 }
 
+pub fn down(pen: Pen, x: Int, top: Int, bottom: Int) -> Mark {
+  :line(pen, Rect { left: x, top, right: x, bottom })
+}
+
 // Rules lines to write on, from one gap below the top.
 pub fn ruled_lines(area: Rect, gap: Int) -> List<Mark> {
   List.filled_by(

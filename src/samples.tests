@@ -18,3 +18,13 @@ pub const personal = Binder {
   hole_inset: 6 * mm,
   margin: 4 * mm,
 }
+
+// The smallest page that's accepted, two thin ones, and larger ones up to the largest.
+pub const binders: List<Binder> = [
+  Binder { ..personal, width: 54_500, height: 63 * mm, holes: [30 * mm] },
+  Binder { ..personal, width: 54_500, height: 400 * mm },
+  Binder { ..personal, width: 400 * mm, height: 63 * mm, holes: [30 * mm] },
+  personal,
+  Binder { ..personal, width: 210 * mm, height: 297 * mm },
+  Binder { ..personal, width: 10_000 * mm, height: 10_000 * mm },
+]
