@@ -62,7 +62,7 @@ pub fn Week.number(self) -> Int? {
 pub data Column { weekday: Weekday, date: Date? }
 
 // The left page has three days, beside a column for notes, and the right page has four.
-const days_on_left = 3
+pub const days_on_left = 3
 
 pub spec fn is_on_side(day: Int, week: Week, side: Side) -> Bool {
   match side {

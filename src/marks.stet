@@ -18,6 +18,9 @@ pub table Paint | fill: Str | outline: Str {
 pub table Role | color: Str {
   heading      | "#2f4b6e"
   caption      | "#66717e"
+  weekday      | "#2f4b6e"
+  date         | "#1c2733"
+  hour         | "#66717e"
   page_number  | "#66717e"
 }
 

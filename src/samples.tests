@@ -2,7 +2,9 @@
 import time { Date }
 import ./binder { Binder }
 import ./calendar { DateRange }
+import ./clock { Span }
 import ./geometry { mm }
+import ./planner { Planner }
 
 pub fn date(text: Str) -> Date { Date.parse(text) else panic("that isn't a date") }
 
@@ -28,3 +30,11 @@ pub const binders: List<Binder> = [
   Binder { ..personal, width: 210 * mm, height: 297 * mm },
   Binder { ..personal, width: 10_000 * mm, height: 10_000 * mm },
 ]
+
+pub const year_2027 = Planner {
+  title: none,
+  binder: personal,
+  range: dates("2027-01-01", "2027-12-31"),
+  first_weekday: :monday,
+  working_hours: Span { start: 8 * 60, end: 18 * 60 },
+}

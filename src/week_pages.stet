@@ -1,0 +1,120 @@
+// Draws a week: a column for each day, all on one time scale.
+import time { Date }
+import ./binder { Side }
+import ./calendar { Column, Week, month_name }
+import ./clock { Span }
+import ./frame { Frame }
+import ./geometry { Rect }
+import ./grid { Grid }
+import ./marks { Label, Mark, across, down, ruled_lines }
+import ./planner { Planner }
+import ./time_scale { TimeScale }
+
+// The measurements of one page of a week.
+type Layout { grid: Grid, scale: TimeScale }
+
+fn Layout.new(planner: Planner, side: Side) -> Layout {
+  frame = Frame(planner.binder, side)
+  hours = time_scale.hours_covering(planner.working_hours, [])
+  Layout {
+    grid: Grid { frame, gutter: frame.em * 8 / 5 },
+    scale: TimeScale(hours, day_heads_bottom(frame), frame.body().bottom),
+  }
+}
+
+fn day_heads_bottom(frame: Frame) -> Int { frame.body().top + frame.em * 5 / 2 }
+
+pub fn draw(planner: Planner, week: Week, side: Side) -> List<Mark> {
+  layout = Layout(planner, side)
+  frame = layout.grid.frame
+  columns = week.columns(side, planner.range)
+  var page = layout.shading(columns, planner.working_hours) + layout.hour_lines()
+  for index, column in columns { page.append(layout.day_head(index, column)) }
+
+  if side == :left {
+    notes = Rect { ..layout.grid.notes(), bottom: layout.scale.bottom() }
+    page.append(ruled_lines(notes, frame.ruling()))
+  }
+
+  page + header(frame, planner, week)
+}
+
+fn header(frame: Frame, planner: Planner, week: Week) -> List<Mark> {
+  dates = week.dates(planner.range)
+  heading = months_between(dates[0], dates[dates.size - 1])
+  if week.number() is some(number) {
+    frame.header(heading, "Week {number}")
+  } else {
+    frame.header(heading)
+  }
+}
+
+fn months_between(first: Date, last: Date) -> Text {
+  if first.month == last.month { return "{month_name(first.month)} {first.year}" }
+
+  (from, to) = (month_name(first.month).first_bytes(3), month_name(last.month).first_bytes(3))
+  if first.year == last.year {
+    "{from} – {to} {last.year}"
+  } else {
+    "{from} {first.year} – {to} {last.year}"
+  }
+}
+
+// Shades the time before and after work, and the days that are outside the range.
+fn Layout.shading(self, columns: [Column], working_hours: Span) -> List<Mark> {
+  days = Rect { ..@grid.days(), bottom: @scale.bottom() }
+  var areas: List<Rect> = [
+    Rect { ..days, top: @scale.top, bottom: @scale.y(working_hours.start) },
+    Rect { ..days, top: @scale.y(working_hours.end) },
+  ]
+  for index, column in columns {
+    if column.date is none { areas.push(Rect { ..@grid.day(index), bottom: days.bottom }) }
+  }
+
+  areas.filter(area => area.height() > 0).map(area => Mark.box(:shade, area))
+}
+
+fn Layout.hour_lines(self) -> List<Mark> {
+  (days, em) = (@grid.days(), @grid.frame.em)
+  size = em * 9 / 10
+  hour_height = 60 * @scale.per_minute
+  hours_per_label = (size * 5 / 4).ceil_div(hour_height)
+  var lines = List<Mark>()
+  for minute in @scale.hours.start..=@scale.hours.end by 60 {
+    y = @scale.y(minute)
+    lines.push(across(:ruling, days.left, days.right, y))
+    if minute < @scale.hours.end and hour_height >= 3 * em {
+      lines.push(across(:faint, days.left, days.right, @scale.y(minute + 30)))
+    }
+
+    if minute / 60 % hours_per_label == 0 {
+      (x, baseline) = (days.left - em * 2 / 5, y + size / 3)
+      lines.push(:label(Label {
+        role: :hour,
+        text: "{minute / 60}",
+        size,
+        x,
+        baseline,
+        anchor: :end,
+      }))
+    }
+  }
+
+  for index in 0..=@grid.day_count() {
+    lines.push(down(:border, @grid.day(index).left, days.top, @scale.bottom()))
+  }
+
+  lines
+}
+
+// Draws the date and the weekday at the top of a column.
+fn Layout.day_head(self, index: Int, column: Column) -> List<Mark> {
+  date = column.date else return []
+  (area, em) = (@grid.day(index), @grid.frame.em)
+  (left, right, baseline) = (area.left + em * 2 / 5, area.right - em * 2 / 5, area.top + em * 9 / 5)
+  weekday = grid.weekday_label(column.weekday, em, right - left - 2 * em)
+  [
+    :label(Label { role: :date, text: "{date.day}", size: em * 8 / 5, x: left, baseline }),
+    :label(Label { role: :weekday, text: weekday, size: em, x: right, baseline, anchor: :end }),
+  ]
+}
