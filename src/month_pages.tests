@@ -1,0 +1,36 @@
+import ./inspect { labels, strays, texts }
+import ./samples { binders, dates, year_2027 }
+
+test "a month has each of its dates, under its weekday" {
+  planner = Planner { ..year_2027, first_weekday: each(Weekday.all) }
+  month = YearMonth { year: 2027, month: each(1..13) }
+  var days = List<Int>()
+  for side in Side.all {
+    page = draw(planner, month, side)
+    for label in labels(page, :date) {
+      day = label.text.to_int() else panic("a date is a number")
+      head = labels(page, :weekday).min_by(head => (head.x - label.x).abs()) else panic("no heads")
+      expect head.text == calendar.weekday_of(month.first_day().with_day(day)).title
+      days.push(day)
+    }
+  }
+
+  expect days.sorted() == List.filled_by(month.last_day().day, index => index + 1)
+}
+
+test "a month has from four to six rows" {
+  expect [2, 3, 5].map(month => weeks_of(YearMonth { year: 2027, month }, :monday).size)
+    == [4, 5, 6]
+}
+
+test "a month leaves out the dates that aren't in the range" {
+  planner = Planner { ..year_2027, range: dates("2027-03-30", "2027-04-30") }
+  expect texts(draw(planner, YearMonth { year: 2027, month: 3 }, :left), :date) == ["30", "31"]
+}
+
+test "a month stays inside the writing area" {
+  planner = Planner { ..year_2027, binder: each(binders) }
+  side = each(Side.all)
+  page = draw(planner, YearMonth { year: 2027, month: each(2, 5, 9) }, side)
+  expect strays(page, planner.binder.writing_area(side)) == []
+}
