@@ -1,0 +1,30 @@
+// Joins the order of the pages to their drawings.
+import ./book { Book }
+import ./frame { Frame }
+import ./marks { Mark }
+import ./month_pages
+import ./plain_pages
+import ./planner { Planner }
+import ./svg
+import ./week_pages
+
+pub fn plan(planner: Planner) -> Book {
+  book.plan(planner.range, planner.first_weekday, planner.title)
+}
+
+pub fn draw(planner: Planner, pages: Book, index: Size) -> List<Mark> {
+  frame = Frame(planner.binder, book.side_at(index))
+  var page = match pages.pages[index] {
+    :title(text) => return plain_pages.title(frame, text, planner.range)
+    :notes => plain_pages.notes(frame)
+    :half(:month(month), side) => month_pages.draw(planner, month, side)
+    :half(:week(week), side) => week_pages.draw(planner, week, side)
+  }
+
+  page.push(frame.page_number(index + 1))
+  page
+}
+
+pub fn to_svg(planner: Planner, pages: Book, index: Size) -> Text {
+  svg.page(planner.binder, book.side_at(index), draw(planner, pages, index))
+}
