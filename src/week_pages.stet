@@ -6,6 +6,7 @@ import ./clock { Span }
 import ./frame { Frame }
 import ./geometry { Rect }
 import ./grid { Grid }
+import ./lettering
 import ./marks { Label, Mark, across, down, ruled_lines }
 import ./planner { Planner }
 import ./time_scale { TimeScale }
@@ -107,14 +108,17 @@ fn Layout.hour_lines(self) -> List<Mark> {
   lines
 }
 
-// Draws the date and the weekday at the top of a column.
+// Draws the date and the weekday at the top of a column. They stay together at its left, since a
+// weekday at the right would read as the next column's.
 fn Layout.day_head(self, index: Int, column: Column) -> List<Mark> {
   date = column.date else return []
   (area, em) = (@grid.day(index), @grid.frame.em)
-  (left, right, baseline) = (area.left + em * 2 / 5, area.right - em * 2 / 5, area.top + em * 9 / 5)
-  weekday = grid.weekday_label(column.weekday, em, right - left - 2 * em)
+  (x, baseline) = (area.left + em * 2 / 5, area.top + em * 9 / 5)
+  number = Label { role: :date, text: "{date.day}", size: em * 8 / 5, x, baseline }
+  weekday_x = x + lettering.width(number.text, number.size) + em * 2 / 5
+  weekday = grid.weekday_label(column.weekday, em, area.width() - 3 * em)
   [
-    :label(Label { role: :date, text: "{date.day}", size: em * 8 / 5, x: left, baseline }),
-    :label(Label { role: :weekday, text: weekday, size: em, x: right, baseline, anchor: :end }),
+    :label(number),
+    :label(Label { role: :weekday, text: weekday, size: em, x: weekday_x, baseline }),
   ]
 }
