@@ -1,4 +1,5 @@
 // All that the user supplies.
+import ./appointments { Appointment }
 import ./binder { Binder }
 import ./calendar { DateRange, Weekday }
 import ./clock { Span }
@@ -9,4 +10,5 @@ pub data Planner {
   range: DateRange,
   first_weekday: Weekday,
   working_hours: Span,
+  appointments: List<Appointment> = [],
 } where binder.has_room()

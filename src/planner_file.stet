@@ -1,10 +1,12 @@
 // Reads a planner file. README.md describes the format.
 import time { Date }
+import ./appointments { Appointment, Timing }
 import ./binder { Binder }
 import ./calendar { DateRange, Weekday }
 import ./clock { Span }
 import ./geometry { Length, in_mm, mm }
 import ./planner { Planner }
+import ./schedule_words
 import ./values { Mistake, expected }
 
 // `line` is none if no one line is at fault.
@@ -34,6 +36,7 @@ type Draft {
   margin: Length = 5 * mm,
   working_hours: Span = Span { start: 8 * 60, end: 18 * 60 },
   first_weekday: Weekday = :monday,
+  appointments: List<Appointment> = [],
 }
 
 pub fn parse(text: Str) -> Planner {
@@ -60,8 +63,10 @@ fn Draft.read_line(edit self, line: Str, number: Int) {
     return @set(setting, value.trim())
   }
 
+  if line.has('|') { return @appointments.push(appointment(line)) }
+
   labels = Setting.all.map(setting => setting.label).join(", ")
-  fail expected("'SETTING: VALUE' ({labels})", line)
+  fail expected("'WHEN | TIME | NAME' or a setting ({labels})", line)
 }
 
 fn Draft.set(edit self, setting: Setting, value: Str) {
@@ -100,6 +105,27 @@ fn working_hours(text: Str) -> Span {
   Span { start, end }
 }
 
+// The name comes last, so it may have a bar in it.
+fn appointment(line: Str) -> Appointment {
+  (when, rest) = line.cut('|')
+  (times, some(title)) = (rest else "").cut('|') else fail expected("'WHEN | TIME | NAME'", line)
+  if title.is_blank() { fail Mistake { message: "the appointment needs a name" } }
+
+  Appointment {
+    schedule: schedule_words.parse(when.words().list().join(" ")),
+    timing: timing(times.trim()),
+    title: title.words().list().join(" "),
+  }
+}
+
+fn timing(text: Str) -> Timing {
+  if text.equals_no_case_ascii("all day") { return :all_day }
+
+  (start, end) = values.times(text)
+  appointments.timing_between(start, end)
+    else fail expected("a start before 24:00, and a different end", text)
+}
+
 fn missing(setting: Setting, example: Str) -> Invalid {
   Invalid { line: none, message: "a line such as '{setting.label}: {example}' is missing" }
 }
@@ -135,6 +161,7 @@ fn Draft.finish(self) -> Planner {
     range,
     first_weekday: @first_weekday,
     working_hours: @working_hours,
+    appointments: @appointments,
   }
 }
 

@@ -1,3 +1,4 @@
+import tasks
 import ./samples { dates }
 
 const required = "dates: 2027\npage: 95 x 171 mm\nholes: 22, 149 mm\nhole inset: 6 mm\n"
@@ -43,7 +44,7 @@ test "a mistake in a setting is reported with its line" {
     == "1: expected a width and a height, such as 95 x 171 mm, but found '95 mm'"
   expect refusal("hours: 9:00-9:00")
     == "1: expected hours that end after they start, but found '9:00-9:00'"
-  expect refusal("color: red").starts_with("1: expected 'SETTING: VALUE' (title, dates, page,")
+  expect refusal("color: red").starts_with("1: expected 'WHEN | TIME | NAME' or a setting (title,")
 }
 
 test "a binder that can't work is refused" {
@@ -51,4 +52,30 @@ test "a binder that can't work is refused" {
     == "3: the hole at 169 mm doesn't fit on a page that's 171 mm tall"
   expect refusal(required + "margin: 30 mm")
     == "2: the holes and margins leave 35 x 111 mm to write on, and a week needs 40 x 55 mm"
+}
+
+test "an appointment's name may have any sign in it" {
+  found = parse(required + "every  day|All Day|  Call:\tAnn | #2 ")
+  expect found.appointments.map(each => (each.timing, each.title)) == [(:all_day, "Call: Ann | #2")]
+}
+
+test "a mistake in an appointment is reported with its line" {
+  expect refusal("every day | Run")
+    == "1: expected 'WHEN | TIME | NAME', but found 'every day | Run'"
+  expect refusal("every day | all day | ") == "1: the appointment needs a name"
+  expect refusal("every day | 9:00-9:00 | Run")
+    == "1: expected a start before 24:00, and a different end, but found '9:00-9:00'"
+  expect refusal("every Fryday | all day | Run")
+    == "1: expected a weekday, such as Monday or Mon, but found 'fryday'"
+}
+
+test "a damaged file is read or refused" (position: u16, new_byte: u8?) {
+  var input = concat([
+    required,
+    "hours: 8:00-18:00\nlast Fri of May, Jun from 2027-01-01 except 2027-05-28 | 22:00-6:00 | A\n",
+    "every 2 weeks from 2027-01-05 until 2027-06-01 | all day | B\n",
+  ])
+  index = Int(position) % input.size
+  if new_byte is some(byte) { input[index] = byte } else { input.truncate(index) }
+  _ = tasks.isolated(limits: tasks.Limits { cpu: :total(1s) }, () => refusal(input.utf8_lossy()))
 }

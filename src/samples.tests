@@ -5,6 +5,7 @@ import ./calendar { DateRange }
 import ./clock { Span }
 import ./geometry { mm }
 import ./planner { Planner }
+import ./planner_file
 
 pub fn date(text: Str) -> Date { Date.parse(text) else panic("that isn't a date") }
 
@@ -37,4 +38,10 @@ pub const year_2027 = Planner {
   range: dates("2027-01-01", "2027-12-31"),
   first_weekday: :monday,
   working_hours: Span { start: 8 * 60, end: 18 * 60 },
+}
+
+// Returns `year_2027` with the appointments on these lines of a planner file.
+pub fn with_appointments(lines: Str) -> Planner {
+  required = "dates: 2027\npage: 95 x 171 mm\nholes: 22 mm\nhole inset: 6 mm\n"
+  Planner { ..year_2027, appointments: planner_file.parse(required + lines).appointments }
 }

@@ -1,0 +1,48 @@
+// Appointments, and what they put on each date.
+import time { Date }
+import ./clock { Minute, Span, minutes_per_day }
+import ./schedule { Schedule }
+
+pub type Timing =
+  | all_day
+  | within_day(Span)
+  | overnight(evening: Span, morning: Span)  // the morning is on the day after the schedule's
+
+pub data Appointment { schedule: Schedule, timing: Timing, title: Text }
+
+// Returns the timing from one time to another, which is on the next day if it's the earlier.
+// Returns none if the two are the same, or the start is 24:00.
+pub fn timing_between(start: Minute, end: Minute) -> Timing? {
+  if start == end or start == minutes_per_day { return none }
+  if start < end { return :within_day(Span { start, end }) }
+
+  evening = Span { start, end: minutes_per_day }
+  if end == 0 { :within_day(evening) } else { :overnight(evening, Span { start: 0, end }) }
+}
+
+// The part of an appointment that's on one date.
+pub data Booking { span: Span, title: Text }
+
+// All that's on one date. The bookings are in order of their starts, and then the longest first.
+pub data Agenda { all_day: List<Text> = [], bookings: List<Booking> = [] }
+
+pub fn agenda(appointments: [Appointment], date: Date) -> Agenda {
+  var found = Agenda {}
+  for Appointment { schedule, timing, title } in appointments {
+    if schedule.falls_on(date) {
+      match timing {
+        :all_day => found.all_day.push(title)
+        :within_day(span) | :overnight(span, _) => found.bookings.push(Booking { span, title })
+      }
+    }
+
+    if timing is :overnight(_, morning)
+        and date.plus_days(-1) is some(day_before)
+        and schedule.falls_on(day_before) {
+      found.bookings.push(Booking { span: morning, title })
+    }
+  }
+
+  found.bookings.sort_by(booking => (booking.span.start, -booking.span.end))
+  found
+}
