@@ -25,11 +25,20 @@ fn label_bounds(label: Label) -> Rect {
   }
 
   (ascent, descent) = (label.size * 3 / 4, label.size / 5)
+  if label.is_turned {
+    return Rect {
+      left: label.x - ascent,
+      top: label.y + before - width,
+      right: label.x + descent,
+      bottom: label.y + before,
+    }
+  }
+
   Rect {
     left: label.x - before,
-    top: label.baseline - ascent,
+    top: label.y - ascent,
     right: label.x - before + width,
-    bottom: label.baseline + descent,
+    bottom: label.y + descent,
   }
 }
 

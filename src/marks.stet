@@ -12,6 +12,13 @@ pub table Pen | color: Str | thickness: Int {
 
 pub table Paint | fill: Str | outline: Str {
   shade         | "#f2f4f6" | "none"
+  blue          | "#d9e8fa" | "#5b87bd"
+  green         | "#dff0d5" | "#679a4e"
+  yellow        | "#fcf3c8" | "#b39a2e"
+  orange        | "#fde2cb" | "#cc8242"
+  pink          | "#fadde3" | "#c76c80"
+  purple        | "#e8dff5" | "#8d72b8"
+  teal          | "#d3efec" | "#479a92"
 }
 
 // What a text is for. Its name becomes the text's class in the SVG.
@@ -21,13 +28,23 @@ pub table Role | color: Str {
   weekday      | "#2f4b6e"
   date         | "#1c2733"
   hour         | "#66717e"
+  appointment  | "#1c2733"
+  time         | "#55606c"
   page_number  | "#66717e"
 }
 
-// The point of a text that's at its x.
 pub type Anchor = start | middle | end
 
-pub data Label { role: Role, text: Text, size: Int, x: Int, baseline: Int, anchor: Anchor = :start }
+// A line of text, whose anchor is at (x, y) on its baseline.
+pub data Label {
+  role: Role,
+  text: Text,
+  size: Int,
+  x: Int,
+  y: Int,
+  anchor: Anchor = :start,
+  is_turned: Bool = false,  // it reads upward
+}
 
 pub fn across(pen: Pen, left: Int, right: Int, y: Int) -> Mark {
   :line(pen, Rect { left, top: y, right, bottom: y })

@@ -56,14 +56,14 @@ fn weekday_heads(layout: Grid, columns: [Column]) -> List<Mark> {
   for index, column in columns {
     area = layout.day(index)
     text = grid.weekday_label(column.weekday, em, area.width() - em)
-    (x, baseline) = ((area.left + area.right) / 2, area.top + em * 7 / 5)
-    heads.push(:label(Label { role: :weekday, text, size: em, x, baseline, anchor: :middle }))
+    (x, y) = ((area.left + area.right) / 2, area.top + em * 7 / 5)
+    heads.push(:label(Label { role: :weekday, text, size: em, x, y, anchor: :middle }))
   }
 
   heads
 }
 
 fn day_cell(date: Date, cell: Rect, em: Int) -> List<Mark> {
-  (x, baseline) = (cell.left + em * 2 / 5, cell.top + em * 3 / 2)
-  [:label(Label { role: :date, text: "{date.day}", size: em * 13 / 10, x, baseline })]
+  (x, y) = (cell.left + em * 2 / 5, cell.top + em * 3 / 2)
+  [:label(Label { role: :date, text: "{date.day}", size: em * 13 / 10, x, y })]
 }

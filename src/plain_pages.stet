@@ -15,8 +15,8 @@ pub fn title(frame: Frame, text: Str, range: DateRange) -> List<Mark> {
   (lines, size) = fit_title(text, frame.em * 4, Rect { ..area, bottom: rule_y - frame.em })
   var page = List<Mark>()
   for row, line in lines {
-    baseline = rule_y - frame.em - size / 4 - (lines.size - 1 - row) * lettering.line_height(size)
-    page.push(centered(area, :heading, line, size, baseline))
+    y = rule_y - frame.em - size / 4 - (lines.size - 1 - row) * lettering.line_height(size)
+    page.push(centered(area, :heading, line, size, y))
   }
 
   indent = area.width() / 8
@@ -50,6 +50,6 @@ fn fit_title(text: Str, largest: Int, room: Rect) -> (List<Text>, Int) {
   }
 }
 
-fn centered(area: Rect, role: Role, text: Str, size: Int, baseline: Int) -> Mark {
-  :label(Label { role, text, size, x: (area.left + area.right) / 2, baseline, anchor: :middle })
+fn centered(area: Rect, role: Role, text: Str, size: Int, y: Int) -> Mark {
+  :label(Label { role, text, size, x: (area.left + area.right) / 2, y, anchor: :middle })
 }

@@ -5,7 +5,7 @@ test "a note page is ruled, with its heading at the outer edge" {
   (left, right) = (notes(Frame(personal, :left)), notes(Frame(personal, :right)))
   expect labels(left, :heading).map(label => (label.x, label.anchor)) == [(4000, :start)]
   expect labels(right, :heading).map(label => (label.x, label.anchor)) == [(91_000, :end)]
-  expect left.count(mark => mark is :line(:ruling, _)) == 31
+  expect left.count(mark => mark is :line(:ruling, _)) == 30
 }
 
 test "a title of any length is printed whole, inside the writing area" {

@@ -48,9 +48,10 @@ fn element(mark: Mark) -> Html {
 }
 
 fn text_element(label: Label) -> Html {
-  (x, y) = (in_mm(label.x), in_mm(label.baseline))
+  (x, y) = (in_mm(label.x), in_mm(label.y))
+  turn: Text? = if label.is_turned { "rotate(-90 {x} {y})" } else { none }
   """
-    <text class="{label.role.name}" x="{x}" y="{y}" font-size="{in_mm(label.size)}" text-anchor="{label.anchor.name}" fill="{label.role.color}">{label.text}</text>
+    <text class="{label.role.name}" x="{x}" y="{y}" transform="{turn}" font-size="{in_mm(label.size)}" text-anchor="{label.anchor.name}" fill="{label.role.color}">{label.text}</text>
 
     """
 }

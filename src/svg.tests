@@ -13,6 +13,13 @@ test "marks are clipped to the writing area" {
 }
 
 test "text can't break the XML" {
-  label = Label { role: :caption, text: "R&D <b>\u{1}", size: 2000, x: 0, baseline: 0 }
+  label = Label { role: :caption, text: "R&D <b>\u{1}", size: 2000, x: 0, y: 0 }
   expect page(personal, :right, [:label(label)]).contains(">R&amp;D &lt;b&gt;\u{fffd}</text>")
+}
+
+test "turned text is rotated about its anchor" {
+  label = Label { role: :time, text: "9:00", size: 2000, x: 1500, y: 3000 }
+  expect not page(personal, :right, [:label(label)]).contains("transform")
+  expect page(personal, :right, [:label(Label { ..label, is_turned: true })])
+    .contains(`transform="rotate(-90 1.5 3)"`)
 }

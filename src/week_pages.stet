@@ -89,13 +89,12 @@ fn Layout.hour_lines(self) -> List<Mark> {
     }
 
     if minute / 60 % hours_per_label == 0 {
-      (x, baseline) = (days.left - em * 2 / 5, y + size / 3)
       lines.push(:label(Label {
         role: :hour,
         text: "{minute / 60}",
         size,
-        x,
-        baseline,
+        x: days.left - em * 2 / 5,
+        y: y + size / 3,
         anchor: :end,
       }))
     }
@@ -113,12 +112,9 @@ fn Layout.hour_lines(self) -> List<Mark> {
 fn Layout.day_head(self, index: Int, column: Column) -> List<Mark> {
   date = column.date else return []
   (area, em) = (@grid.day(index), @grid.frame.em)
-  (x, baseline) = (area.left + em * 2 / 5, area.top + em * 9 / 5)
-  number = Label { role: :date, text: "{date.day}", size: em * 8 / 5, x, baseline }
+  (x, y) = (area.left + em * 2 / 5, area.top + em * 9 / 5)
+  number = Label { role: :date, text: "{date.day}", size: em * 8 / 5, x, y }
   weekday_x = x + lettering.width(number.text, number.size) + em * 2 / 5
   weekday = grid.weekday_label(column.weekday, em, area.width() - 3 * em)
-  [
-    :label(number),
-    :label(Label { role: :weekday, text: weekday, size: em, x: weekday_x, baseline }),
-  ]
+  [:label(number), :label(Label { role: :weekday, text: weekday, size: em, x: weekday_x, y })]
 }

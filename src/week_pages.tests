@@ -22,7 +22,7 @@ test "the hours line up across the spread" {
   left = labels(draw(year_2027, week_with("2027-03-31"), :left), :hour)
   right = labels(draw(year_2027, week_with("2027-03-31"), :right), :hour)
   expect left.map(label => label.text).join(" ") == "8 9 10 11 12 13 14 15 16 17 18"
-  expect left.map(label => label.baseline) == right.map(label => label.baseline)
+  expect left.map(label => label.y) == right.map(label => label.y)
 }
 
 test "a week stays inside the writing area" {
