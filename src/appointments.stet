@@ -1,6 +1,7 @@
 // Appointments, and what they put on each date.
 import time { Date }
 import ./clock { Minute, Span, minutes_per_day }
+import ./lanes
 import ./schedule { Schedule }
 
 pub type Timing =
@@ -26,7 +27,11 @@ pub data Booking { span: Span, title: Text }
 // All that's on one date. The bookings are in order of their starts, and then the longest first.
 pub data Agenda { all_day: List<Text> = [], bookings: List<Booking> = [] }
 
+pub fn Agenda.spans(self) -> List<Span> { @bookings.map(booking => booking.span) }
+
 pub fn agenda(appointments: [Appointment], date: Date) -> Agenda {
+  claim lanes.in_order(result.spans())
+
   var found = Agenda {}
   for Appointment { schedule, timing, title } in appointments {
     if schedule.falls_on(date) {

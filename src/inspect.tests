@@ -51,3 +51,7 @@ pub fn is_inside(inner: Rect, outer: Rect) -> Bool {
 pub fn strays(page: [Mark], area: Rect) -> List<Mark> {
   page.filter(mark => not is_inside(bounds(mark), area))
 }
+
+pub fn appointment_boxes(page: [Mark]) -> List<Rect> {
+  page.filter_map(mark => if mark is :box(paint, area) and paint != :shade { area } else { none })
+}

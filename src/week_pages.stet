@@ -1,8 +1,10 @@
 // Draws a week: a column for each day, all on one time scale.
 import time { Date }
+import ./appointments { agenda }
 import ./binder { Side }
-import ./calendar { Column, Week, month_name }
+import ./calendar { Column, Week, Weekday, month_name }
 import ./clock { Span }
+import ./day_column { DrawnDay }
 import ./frame { Frame }
 import ./geometry { Rect }
 import ./grid { Grid }
@@ -14,23 +16,30 @@ import ./time_scale { TimeScale }
 // The measurements of one page of a week.
 type Layout { grid: Grid, scale: TimeScale }
 
-fn Layout.new(planner: Planner, side: Side) -> Layout {
+// Both pages get the hours that the whole week needs, so that they line up.
+fn Layout.new(planner: Planner, week: Week, side: Side) -> Layout {
   frame = Frame(planner.binder, side)
-  hours = time_scale.hours_covering(planner.working_hours, [])
+  spans = week.dates(planner.range).flat_map(date => agenda(planner.appointments, date).spans())
+  hours = time_scale.hours_covering(planner.working_hours, spans)
+  top = day_heads_bottom(frame) + day_column.all_day_height(frame.em)
   Layout {
     grid: Grid { frame, gutter: frame.em * 8 / 5 },
-    scale: TimeScale(hours, day_heads_bottom(frame), frame.body().bottom),
+    scale: TimeScale(hours, top, frame.body().bottom),
   }
 }
 
-fn day_heads_bottom(frame: Frame) -> Int { frame.body().top + frame.em * 5 / 2 }
+fn day_heads_bottom(frame: Frame) -> Int { frame.body().top + frame.em * 11 / 5 }
 
 pub fn draw(planner: Planner, week: Week, side: Side) -> List<Mark> {
-  layout = Layout(planner, side)
+  layout = Layout(planner, week, side)
   frame = layout.grid.frame
   columns = week.columns(side, planner.range)
   var page = layout.shading(columns, planner.working_hours) + layout.hour_lines()
-  for index, column in columns { page.append(layout.day_head(index, column)) }
+  for index, column in columns {
+    date = column.date else continue
+    page.append(layout.day_head(index, date, column.weekday))
+    page.append(layout.day(planner, index, date).marks)
+  }
 
   if side == :left {
     notes = Rect { ..layout.grid.notes(), bottom: layout.scale.bottom() }
@@ -38,6 +47,11 @@ pub fn draw(planner: Planner, week: Week, side: Side) -> List<Mark> {
   }
 
   page + header(frame, planner, week)
+}
+
+fn Layout.day(self, planner: Planner, index: Int, date: Date) -> DrawnDay {
+  column = Rect { ..@grid.day(index), top: day_heads_bottom(@grid.frame) }
+  day_column.draw(agenda(planner.appointments, date), column, @scale, @grid.frame.em)
 }
 
 fn header(frame: Frame, planner: Planner, week: Week) -> List<Mark> {
@@ -109,12 +123,11 @@ fn Layout.hour_lines(self) -> List<Mark> {
 
 // Draws the date and the weekday at the top of a column. They stay together at its left, since a
 // weekday at the right would read as the next column's.
-fn Layout.day_head(self, index: Int, column: Column) -> List<Mark> {
-  date = column.date else return []
+fn Layout.day_head(self, index: Int, date: Date, weekday: Weekday) -> List<Mark> {
   (area, em) = (@grid.day(index), @grid.frame.em)
   (x, y) = (area.left + em * 2 / 5, area.top + em * 9 / 5)
   number = Label { role: :date, text: "{date.day}", size: em * 8 / 5, x, y }
   weekday_x = x + lettering.width(number.text, number.size) + em * 2 / 5
-  weekday = grid.weekday_label(column.weekday, em, area.width() - 3 * em)
-  [:label(number), :label(Label { role: :weekday, text: weekday, size: em, x: weekday_x, y })]
+  text = grid.weekday_label(weekday, em, area.width() - 3 * em)
+  [:label(number), :label(Label { role: :weekday, text, size: em, x: weekday_x, y })]
 }

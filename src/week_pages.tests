@@ -1,6 +1,5 @@
-import ./calendar { Weekday }
-import ./inspect { labels, strays, texts }
-import ./samples { binders, date, year_2027 }
+import ./inspect { appointment_boxes, labels, strays, texts }
+import ./samples { binders, date, with_appointments, year_2027 }
 
 fn week_with(text: Str) -> Week { calendar.week_of(date(text), :monday) }
 
@@ -31,4 +30,35 @@ test "a week stays inside the writing area" {
   side = each(Side.all)
   expect strays(draw(planner, week_with("2027-09-15"), side), planner.binder.writing_area(side))
     == []
+}
+
+test "appointments are as tall as they're long, and side by side if they overlap" {
+  planner = with_appointments("""
+    every Monday | 9:00-10:00 | Hour
+    every Monday | 9:30-12:30 | Three
+    every Tuesday | 10:00-10:01 | Minute
+    """)
+  page = draw(planner, week_with("2027-03-31"), :left)
+  [hour, three, minute] = appointment_boxes(page) else panic("there are three")
+  expect hour.height() == 60 * minute.height() and three.height() == 3 * hour.height()
+  expect three.top == hour.top + 30 * minute.height() and minute.top == hour.bottom
+  expect hour.right == three.left and three.right < minute.left
+}
+
+test "an early appointment widens the hours of both pages, in its own week alone" {
+  planner = with_appointments("2027-04-04 | 5:45-7:00 | Flight")
+  expect texts(draw(planner, week_with("2027-04-04"), each(Side.all)), :hour)[0] == "5"
+  expect texts(draw(planner, week_with("2027-04-05"), :right), :hour)[0] == "8"
+}
+
+test "all-day appointments go above the hours, and the rest are counted" {
+  planner = with_appointments("""
+    every Mon, Tue, Wed | all day | A
+    every Tue, Wed | all day | B
+    every Wed | all day | C
+    """)
+  page = draw(planner, week_with("2027-03-31"), :left)
+  expect texts(page, :appointment).first_items(4) == ["A", "A", "B", "A"]
+  expect texts(page, :caption).has("+2")
+  expect appointment_boxes(page).all(box => box.bottom < labels(page, :hour)[0].y)
 }
