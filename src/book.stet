@@ -2,11 +2,16 @@
 import time { Date, YearMonth }
 import ./binder { Side }
 import ./calendar { DateRange, Week, Weekday }
+import ./listing { Line }
 
 // Two pages that are read together.
 pub type Spread = month(YearMonth) | week(Week)
 
-pub type Page = title(Text) | notes | half(Spread, Side)
+pub type Page =
+  | title(Text)
+  | notes
+  | half(Spread, Side)
+  | continued(Week, List<Line>)  // lists what there was no room for on the week's spread
 
 // Returns the side of the page at this index, which is one less than its number.
 pub fn side_at(index: Size) -> Side {
@@ -46,11 +51,41 @@ pub spec fn has_column_for(page: Page, day: Int) -> Bool {
   page is :half(:week(week), side) and calendar.is_on_side(day, week, side)
 }
 
-// Puts the pages in order. A month's spread comes just before the first week that has one of its
-// dates.
-pub fn plan(range: DateRange, first_weekday: Weekday, title: Text?) -> Book {
+spec fn pages_with(pages: [Page], day: Int) -> Int {
+  pages.count(page => has_column_for(page, day))
+}
+
+fn Book.add_week(edit self, week: Week, months: [YearMonth], further_pages: [List<Line>]) {
   claim every day: Int {
-    if range.has_day(day) { result.pages.count(page => has_column_for(page, day)) == 1 }
+    pages_with(@pages, day)
+      == pages_with(old @pages, day) + if week.start <= day < week.start + 7 { 1 } else { 0 }
+  }
+
+  for month in months {
+    invariant every day: Int { pages_with(@pages, day) == pages_with(old @pages, day) }
+
+    @add_spread(:month(month))
+  }
+
+  @add_spread(:week(week))
+  spec with_week = @pages
+  for lines in further_pages {
+    invariant every day: Int { pages_with(@pages, day) == pages_with(with_week, day) }
+
+    @add_single(:continued(week, lines))
+  }
+}
+
+// Puts the pages in order. A month's spread comes just before the first week that has one of its
+// dates. `further_pages` returns the lines of each page that has to follow a week.
+pub fn plan(
+  range: DateRange,
+  first_weekday: Weekday,
+  title: Text?,
+  further_pages: fn(Week) -> List<List<Line>>,
+) -> Book {
+  claim every day: Int {
+    if range.has_day(day) { pages_with(result.pages, day) == 1 }
   }
 
   claim result.pages.size % 2 == 0
@@ -63,12 +98,10 @@ pub fn plan(range: DateRange, first_weekday: Weekday, title: Text?) -> Book {
   while week.start <= range.last.day_number() {
     invariant first_week.start <= week.start
     invariant every day: Int {
-      book.pages.count(page => has_column_for(page, day))
-        == if first_week.start <= day < week.start { 1 } else { 0 }
+      pages_with(book.pages, day) == if first_week.start <= day < week.start { 1 } else { 0 }
     }
 
-    for month in months_begun(week, range) { book.add_spread(:month(month)) }
-    book.add_spread(:week(week))
+    book.add_week(week, months_begun(week, range), further_pages(week))
     week = Week { start: week.start + 7 }
   }
 

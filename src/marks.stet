@@ -29,6 +29,7 @@ pub table Role | color: Str {
   date         | "#1c2733"
   hour         | "#66717e"
   appointment  | "#1c2733"
+  listed       | "#1c2733"
   time         | "#55606c"
   page_number  | "#66717e"
 }

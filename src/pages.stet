@@ -9,7 +9,12 @@ import ./svg
 import ./week_pages
 
 pub fn plan(planner: Planner) -> Book {
-  book.plan(planner.range, planner.first_weekday, planner.title)
+  book.plan(
+    planner.range,
+    planner.first_weekday,
+    planner.title,
+    week => week_pages.list_unnamed(planner, week).further_pages,
+  )
 }
 
 pub fn draw(planner: Planner, pages: Book, index: Size) -> List<Mark> {
@@ -19,6 +24,7 @@ pub fn draw(planner: Planner, pages: Book, index: Size) -> List<Mark> {
     :notes => plain_pages.notes(frame)
     :half(:month(month), side) => month_pages.draw(planner, month, side)
     :half(:week(week), side) => week_pages.draw(planner, week, side)
+    :continued(week, lines) => week_pages.draw_continued(planner, week, lines, frame.side)
   }
 
   page.push(frame.page_number(index + 1))

@@ -9,7 +9,8 @@ import ./frame { Frame }
 import ./geometry { Rect }
 import ./grid { Grid }
 import ./lettering
-import ./marks { Label, Mark, across, down, ruled_lines }
+import ./listing { Entries, Line, Listing }
+import ./marks { Label, Mark, across, down }
 import ./planner { Planner }
 import ./time_scale { TimeScale }
 
@@ -42,11 +43,32 @@ pub fn draw(planner: Planner, week: Week, side: Side) -> List<Mark> {
   }
 
   if side == :left {
-    notes = Rect { ..layout.grid.notes(), bottom: layout.scale.bottom() }
-    page.append(ruled_lines(notes, frame.ruling()))
+    lines = list_unnamed(planner, week).beside_week
+    page.append(listing.draw(lines, layout.grid.notes(), frame.em, frame.ruling()))
   }
 
   page + header(frame, planner, week)
+}
+
+// Lists the week's appointments that aren't named in full in their boxes.
+pub fn list_unnamed(planner: Planner, week: Week) -> Listing {
+  var entries = Entries()
+  for side in Side.all {
+    layout = Layout(planner, week, side)
+    for index, column in week.columns(side, planner.range) {
+      date = column.date else continue
+      for each in layout.day(planner, index, date).unnamed { entries.add(each, column.weekday) }
+    }
+  }
+
+  left = Layout(planner, week, :left).grid
+  entries.lay_out(left.notes(), left.frame.body(), left.frame.em)
+}
+
+// Draws one of the further pages of a week's list.
+pub fn draw_continued(planner: Planner, week: Week, lines: [Line], side: Side) -> List<Mark> {
+  frame = Frame(planner.binder, side)
+  listing.draw(lines, frame.body(), frame.em, frame.ruling()) + header(frame, planner, week)
 }
 
 fn Layout.day(self, planner: Planner, index: Int, date: Date) -> DrawnDay {

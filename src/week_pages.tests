@@ -62,3 +62,16 @@ test "all-day appointments go above the hours, and the rest are counted" {
   expect texts(page, :caption).has("+2")
   expect appointment_boxes(page).all(box => box.bottom < labels(page, :hour)[0].y)
 }
+
+test "what's too short to be named is listed beside the week, once" {
+  planner = with_appointments("""
+    every day | 12:00-12:05 | Pills
+    every Tue and Sun | 13:00-13:05 | Ferns
+    every day | 14:00-15:00 | Walk
+    """)
+  listed = list_unnamed(planner, week_with("2027-03-31"))
+  expect listed.beside_week.map(line => line.text).join(" ")
+    == "Daily 12:00–12:05 Pills Tue Sun 13:00–13:05 Ferns"
+  expect listed.further_pages == []
+  expect texts(draw(planner, week_with("2027-03-31"), :left), :listed) == ["Pills", "Ferns"]
+}

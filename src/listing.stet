@@ -1,0 +1,89 @@
+// Lists the appointments whose boxes are too small for their names. The list begins in a week's
+// column for notes, and goes on to pages of its own if it has to.
+import ./calendar { Weekday }
+import ./day_column { Unnamed }
+import ./geometry { Rect }
+import ./lettering
+import ./marks { Label, Mark, Role, ruled_lines }
+
+pub data Line { role: Role, text: Text }
+
+pub data Listing { beside_week: List<Line>, further_pages: List<List<Line>> }
+
+// An appointment is listed once, with all of the days on which it has the same time.
+pub type Entries { weekdays: Map<Unnamed, List<Weekday>> }
+
+pub fn Entries.new() -> Entries { Entries { weekdays: Map() } }
+
+pub fn Entries.add(edit self, appointment: Unnamed, weekday: Weekday) {
+  _ = @weekdays.get_or_insert(appointment, []).push_unique(weekday)
+}
+
+fn text_size(em: Int) -> Int { em * 9 / 10 }
+
+fn row_height(em: Int) -> Int { em * 5 / 4 }
+
+fn wrapped(role: Role, text: Str, area: Rect, em: Int) -> List<Line> {
+  lettering.wrap(text, text_size(em), area.width()).map(line => Line { role, text: line })
+}
+
+// Returns each entry's lines, wrapped for this area.
+fn Entries.paragraphs(self, area: Rect, em: Int) -> List<List<Line>> {
+  @weekdays.map((appointment, weekdays) => {
+    days = if weekdays.size == 7 {
+      "Daily"
+    } else {
+      weekdays.map(day => day.short_title()).join(" ")
+    }
+
+    time = if appointment.span is some(span) { span.times() } else { "all day" }
+    wrapped(:time, "{days} {time}", area, em) + wrapped(:listed, appointment.title, area, em)
+  })
+}
+
+// Fills the column with whole entries, and puts the rest on pages whose bodies are like `page`.
+pub fn Entries.lay_out(self, column: Rect, page: Rect, em: Int) -> Listing {
+  paragraphs = @paragraphs(column, em)
+  rows = column.height() / row_height(em)
+  if paragraphs.sum(lines => lines.size) <= rows {
+    return Listing { beside_week: paragraphs.flat_map(lines => copy lines), further_pages: [] }
+  }
+
+  pointer = wrapped(:caption, "More overleaf", column, em)
+  var beside_week = List<Line>(), listed = 0
+  for lines in paragraphs {
+    if beside_week.size + lines.size + pointer.size > rows { break }
+    beside_week.extend(lines)
+    listed += 1
+  }
+
+  Listing {
+    beside_week: beside_week + pointer,
+    further_pages: into_pages(@paragraphs(page, em)[listed..], page.height() / row_height(em)),
+  }
+}
+
+// A paragraph is only divided if it's longer than a page.
+fn into_pages(paragraphs: [List<Line>], rows: Int) -> List<List<Line>> {
+  var pages = List<List<Line>>()
+  for lines in paragraphs {
+    if edit pages.last() is some(page) and page.size + lines.size <= rows {
+      page.extend(lines)
+    } else {
+      for part in lines.chunks(rows) { pages.push(part) }
+    }
+  }
+
+  pages
+}
+
+// Draws the lines from the top of an area, and rules what's left of it for writing.
+pub fn draw(lines: [Line], area: Rect, em: Int, ruling: Int) -> List<Mark> {
+  var drawn = List<Mark>()
+  for row, Line { role, text } in lines {
+    y = area.top + (row + 1) * row_height(em) - em / 5
+    drawn.push(:label(Label { role, text, size: text_size(em), x: area.left, y }))
+  }
+
+  drawn + ruled_lines(Rect { ..area, top: area.top + lines.size * row_height(em) }, ruling)
+}
