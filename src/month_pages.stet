@@ -1,10 +1,14 @@
 // Draws a month: a row for each week, divided between the pages as a week's own spread is.
 import time { Date, YearMonth }
+import ./appointments { Agenda }
 import ./binder { Side }
+import ./boxes
 import ./calendar { Column, Week, Weekday, month_name }
+import ./clock { clock_time }
 import ./frame { Frame }
 import ./geometry { Rect }
 import ./grid { Grid }
+import ./lettering
 import ./marks { Label, Mark, across, down, ruled_lines }
 import ./planner { Planner }
 
@@ -21,7 +25,7 @@ pub fn draw(planner: Planner, month: YearMonth, side: Side) -> List<Mark> {
       cell_top = top + row * row_height
       cell = Rect { ..layout.day(index), top: cell_top, bottom: cell_top + row_height }
       if column.date is some(date) and date.year_month() == month {
-        page.append(day_cell(date, cell, frame.em))
+        page.append(day_cell(date, appointments.agenda(planner.appointments, date), cell, frame.em))
       } else {
         page.push(:box(:shade, cell))
       }
@@ -63,7 +67,39 @@ fn weekday_heads(layout: Grid, columns: [Column]) -> List<Mark> {
   heads
 }
 
-fn day_cell(date: Date, cell: Rect, em: Int) -> List<Mark> {
-  (x, y) = (cell.left + em * 2 / 5, cell.top + em * 3 / 2)
-  [:label(Label { role: :date, text: "{date.day}", size: em * 13 / 10, x, y })]
+// Draws the date, and a strip for each appointment that there's room for. This is only a summary,
+// as the week has them in full.
+fn day_cell(date: Date, agenda: Agenda, cell: Rect, em: Int) -> List<Mark> {
+  x = cell.left + em * 2 / 5
+  var page: List<Mark> = [
+    :label(Label {
+      role: :date,
+      text: "{date.day}",
+      size: em * 13 / 10,
+      x,
+      y: cell.top + em * 3 / 2,
+    }),
+  ]
+
+  // Each is a title, and the text to show for it.
+  entries = agenda.all_day.map(title => (title, title))
+    + agenda.bookings.map(each => (each.title, "{clock_time(each.span.start)} {each.title}"))
+  area = Rect { ..cell.grown(-em / 5), top: cell.top + em * 19 / 10 }
+  (size, row_height) = (em * 17 / 20, em * 5 / 4)
+  rows = area.height() / row_height
+  shown = if entries.size > rows { rows - 1 } else { entries.size }
+  for row, (title, summary) in entries[..shown] {
+    top = area.top + row * row_height
+    page.push(:box(boxes.tint(title), Rect { ..area, top, bottom: top + row_height - em / 6 }))
+    if lettering.shorten(summary, size, area.right - x - em / 10) is some(text) {
+      page.push(:label(Label { role: :appointment, text, size, x, y: top + size }))
+    }
+  }
+
+  if shown < entries.size {
+    y = area.top + shown * row_height + size
+    page.push(:label(Label { role: :caption, text: "+{entries.size - shown}", size, x, y }))
+  }
+
+  page
 }

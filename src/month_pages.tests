@@ -1,5 +1,5 @@
 import ./inspect { labels, strays, texts }
-import ./samples { binders, dates, year_2027 }
+import ./samples { binders, dates, with_appointments, year_2027 }
 
 test "a month has each of its dates, under its weekday" {
   planner = Planner { ..year_2027, first_weekday: each(Weekday.all) }
@@ -33,4 +33,22 @@ test "a month stays inside the writing area" {
   side = each(Side.all)
   page = draw(planner, YearMonth { year: 2027, month: each(2, 5, 9) }, side)
   expect strays(page, planner.binder.writing_area(side)) == []
+}
+
+test "a day has a summary of its appointments" {
+  planner = with_appointments("""
+    last Friday of each month | 15:00-17:00 | Month-end accounts and invoices
+    2027-03-26 | all day | Good Friday
+    """)
+  expect texts(draw(planner, YearMonth { year: 2027, month: 3 }, :right), :appointment)
+    == ["Good Friday", "15:00 Month-end ac…"]
+}
+
+test "those that don't fit are counted" {
+  count = each(0..30)
+  planner = with_appointments("2027-05-05 | 9:00-10:00 | A\n".repeat(count))
+  page =
+    draw(Planner { ..planner, binder: each(binders) }, YearMonth { year: 2027, month: 5 }, :left)
+  left_out = texts(page, :caption).sum(text => text.to_int() else panic("that's a count"))
+  expect texts(page, :appointment).size + left_out == count
 }
