@@ -35,7 +35,13 @@ fn main() -> u8 {
     book.pages.size,
     index => pages.to_svg(planner, book, index),
   ) catch e {
-    return report(3, "couldn't save the pages: {e.unquoted()}")
+    reason = match e {
+      folder.ForeignFile(file) =>
+        "{file.name} isn't a planner page, so move it or choose another folder"
+      io.Error(failure) => "{failure.unquoted()}"
+    }
+
+    return report(3, "couldn't save the pages: {reason}")
   }
 
   Console.print("Saved {book.pages.size} pages. Print them at actual size, on both sides.")

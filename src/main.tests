@@ -1,11 +1,17 @@
 // These tests run the real main on a simulated machine.
-import server/scenarios { CommandResult, read_file, run_command, write_file }
+import server/scenarios { CommandResult, check_concurrent, read_file, run_command, write_file }
 
 const paper = "page: 95 x 171 mm\nholes: 22, 149 mm\nhole inset: 6 mm\n"
 
 fn with_tool(scene: fn()) {
   one_week = "{paper}dates: 2027-01-04 to 2027-01-10\n"
-  scenarios.run(main, autostart: false, files: [("week.txt", one_week)], scene)
+  two_weeks = "{paper}dates: 2027-06-07 to 2027-06-20\n"
+  scenarios.run(
+    main,
+    autostart: false,
+    files: [("week.txt", one_week), ("june.txt", two_weeks)],
+    scene,
+  )
 }
 
 fn saved(path: Str) -> Text { read_file(path) else panic("{path} wasn't saved") }
@@ -36,5 +42,48 @@ test "each failure has its message and exit code" with scenarios {
     expect run_command("week.txt").exit_code == 2
     expect run_command("week.txt -o bad.txt").exit_code == 3
     expect read_file("pages/page-001.svg") is none
+  })
+}
+
+test "a shorter planner replaces a longer one, and other files stay" with scenarios {
+  with_tool(() => {
+    expect run_command("june.txt -o pages").exit_code == 0
+    expect saved("pages/page-007.svg").contains("June")
+    write_file("pages/cover.svg", "mine")
+    expect run_command("week.txt -o pages").exit_code == 0
+    expect saved("pages/page-002.svg").contains("January")
+    expect read_file("pages/page-007.svg") is none and read_file("pages/page-008.svg") is none
+    expect saved("pages/cover.svg") == "mine"
+  })
+}
+
+test "nothing changes if someone else's file is named like a page" with scenarios {
+  with_tool(() => {
+    expect run_command("june.txt -o pages").exit_code == 0
+    write_file("pages/page-003.svg", "mine")
+    expect run_command("week.txt -o pages") == CommandResult {
+      exit_code: 3,
+      stderr: "planner: couldn't save the pages: page-003.svg isn't a planner page, "
+        + "so move it or choose another folder\n",
+    }
+
+    expect saved("pages/page-002.svg").contains("June") and saved("pages/page-003.svg") == "mine"
+  })
+}
+
+test "two runs at once leave one whole planner" with scenarios {
+  with_tool(() => check_concurrent("week.txt -o pages", "june.txt -o pages"))
+}
+
+test "whatever fails, two planners are never mixed, and another run mends it" with scenarios {
+  with_tool(() => {
+    expect run_command("june.txt -o pages").exit_code == 0
+    simulate(() => { _ = run_command("week.txt -o pages") })
+    left = List.filled_by(8, index => read_file("pages/page-00{index + 1}.svg") else "").join("")
+    expect not (left.contains("June") and left.contains("January"))
+
+    expect run_command("week.txt -o pages").exit_code == 0
+    expect saved("pages/page-005.svg").contains("January")
+      and read_file("pages/page-007.svg") is none
   })
 }

@@ -4,6 +4,9 @@ import ./binder { Binder, Side }
 import ./geometry { Rect, in_mm }
 import ./marks { Label, Mark }
 
+// Every page has this description, which tells it from other people's files.
+pub const signature = "A page of a ring binder planner"
+
 // Lets a line on the edge of the writing area keep its thickness. It's far less than the clearance
 // around a hole.
 const pen_allowance = 200
@@ -16,6 +19,7 @@ pub fn page(paper: Binder, side: Side, marks: [Mark]) -> Text {
   holes = paper.holes.map(y => hole(paper, side, y))
   document: Html = """
     <svg xmlns="http://www.w3.org/2000/svg" width="{width}mm" height="{height}mm" viewBox="0 0 {width} {height}">
+    <desc>{signature}</desc>
     <rect class="paper" width="{width}" height="{height}" fill="#fff" stroke="#bcc4cd" stroke-width="0.2"/>
     {holes}<clipPath id="writing-area"><rect x="{in_mm(clip.left)}" y="{in_mm(clip.top)}" width="{in_mm(clip.width())}" height="{in_mm(clip.height())}"/></clipPath>
     <g clip-path="url(#writing-area)" font-family="Helvetica, Arial, 'Liberation Sans', sans-serif" text-rendering="geometricPrecision">
