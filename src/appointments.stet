@@ -1,5 +1,6 @@
 // Appointments, and what they put on each date.
 import time { Date }
+import ./calendar { DateRange }
 import ./clock { Minute, Span, minutes_per_day }
 import ./lanes
 import ./schedule { Schedule }
@@ -50,4 +51,12 @@ pub fn agenda(appointments: [Appointment], date: Date) -> Agenda {
 
   found.bookings.sort_by(booking => (booking.span.start, -booking.span.end))
   found
+}
+
+// Returns the titles of the appointments that are on no date of the range, which may be a slip.
+pub fn unused(appointments: [Appointment], range: DateRange) -> List<Text> {
+  dates = range.first.through(range.last)
+  appointments
+    .filter(appointment => dates.all(date => agenda([appointment], date) == Agenda {}))
+    .map(appointment => appointment.title)
 }

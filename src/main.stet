@@ -5,6 +5,7 @@
 import cli
 import io
 import system
+import ./appointments
 import ./folder
 import ./pages
 import ./planner_file
@@ -27,6 +28,10 @@ fn main() -> u8 {
   planner = planner_file.parse(text) catch invalid {
     place = if invalid.line is some(line) { ":{line}" } else { "" }
     return report(1, "{options.file.text()}{place}: {invalid.message}")
+  }
+
+  for title in appointments.unused(planner.appointments, planner.range) {
+    io.print_error("planner: warning: '{title}' isn't on any of the planner's dates")
   }
 
   book = pages.plan(planner)

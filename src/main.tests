@@ -87,3 +87,19 @@ test "whatever fails, two planners are never mixed, and another run mends it" wi
       and read_file("pages/page-007.svg") is none
   })
 }
+
+test "an appointment that's never drawn gets a warning" with scenarios {
+  with_tool(() => {
+    write_file(
+      "slip.txt",
+      """
+        {paper}dates: 2027-01-04
+        2026-01-04 | 9:00-10:00 | Wrong year
+        2027-01-03 | 22:00-6:00 | Night shift
+        """,
+    )
+    found = run_command("slip.txt -o pages")
+    expect found.exit_code == 0
+    expect found.stderr == "planner: warning: 'Wrong year' isn't on any of the planner's dates\n"
+  })
+}
