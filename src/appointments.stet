@@ -56,7 +56,10 @@ pub fn agenda(appointments: [Appointment], date: Date) -> Agenda {
 // Returns the titles of the appointments that are on no date of the range, which may be a slip.
 pub fn unused(appointments: [Appointment], range: DateRange) -> List<Text> {
   dates = range.first.through(range.last)
-  appointments
-    .filter(appointment => dates.all(date => agenda([appointment], date) == Agenda {}))
-    .map(appointment => appointment.title)
+  var titles = List<Text>()
+  for one in appointments.chunks(1) {
+    if dates.all(date => agenda(one, date) == Agenda {}) { titles.push(one[0].title) }
+  }
+
+  titles
 }
