@@ -4,7 +4,7 @@ import ./calendar { Weekday }
 import ./day_column { Unnamed }
 import ./geometry { Rect }
 import ./lettering
-import ./marks { Label, Mark, Role, ruled_lines }
+import ./marks { Label, Mark, Role, across, ruled_lines }
 
 pub data Line { role: Role, text: Text }
 
@@ -81,7 +81,14 @@ fn into_pages(paragraphs: [List<Line>], rows: Int) -> List<List<Line>> {
 pub fn draw(lines: [Line], area: Rect, em: Int, ruling: Int) -> List<Mark> {
   var drawn = List<Mark>()
   for row, Line { role, text } in lines {
-    y = area.top + (row + 1) * row_height(em) - em / 5
+    top = area.top + row * row_height(em)
+
+    // A rule under each entry shows which time goes with which name.
+    if row > 0 and lines[row - 1].role == :listed and role != :listed {
+      drawn.push(across(:ruling, area.left, area.right, top + em / 8))
+    }
+
+    y = top + row_height(em) - em / 5
     drawn.push(:label(Label { role, text, size: text_size(em), x: area.left, y }))
   }
 
