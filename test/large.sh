@@ -1,0 +1,25 @@
+#!/bin/sh
+# Runs $PROGRAM on inputs far beyond a real planner's, and at the ends of the calendar.
+set -eu
+
+# Makes a planner from these dates and the appointments on standard input.
+make_planner() {
+  { printf 'dates: %s\npage: 95 x 171 mm\nholes: 22, 149 mm\nhole inset: 6 mm\n' "$1"; cat; } > in
+  "$PROGRAM" in --out pages
+}
+
+count() { cat pages/* | grep -c -- "$1"; }
+
+# A thousand appointments overlap on every day, and each week names them all.
+seq 1000 | sed 's/^/every day | 9:00-17:00 | Meeting /' | make_planner 2027
+test "$(count 'class="listed".*>Meeting 1000<')" = 53
+
+# Ten years have 3,653 dates, each once in a month and once in a week.
+echo 'last Friday of each month | 15:00-17:00 | Books' | make_planner '2027-01-01 to 2036-12-31'
+test "$(count 'class="date"')" = 7306
+test "$(count '>Books<')" = 120
+
+echo 'every day | 22:00-6:00 | Night' | make_planner 0000
+test "$(count 'class="date"')" = 732
+echo 'every day | 22:00-6:00 | Night' | make_planner 9999
+test "$(count 'class="date"')" = 730
