@@ -15,3 +15,26 @@
 5. Each appointment is drawn at its time, and as tall as it is long.
 6. An appointment is there on every day that I asked for and no other, and I can read its name.
 7. Making a planner never destroys a file of mine, or leaves old pages among the new ones.
+
+## Other rules
+- A month's spread comes just before the first week that has one of its dates. A week that's in two
+  months is printed once.
+- A week has three days on the left page and four on the right. Days outside the range are shaded and
+  have no date, in months too.
+- A week's number is the ISO 8601 number of its Thursday, whichever day it starts on.
+- With no title, page 1 is a note page. A note page also fills the back of the last sheet.
+- Appointments that only touch, such as 9:00-10:00 and 10:00-11:00, don't overlap.
+- An appointment can't start and end at the same time, and working hours can't pass midnight.
+- Times are those on the wall, so a change of the clocks doesn't change a box's height.
+- A repeat skips a month that has no such day: the 31st, a fifth Friday or 29 February.
+- `from`, `until` and `except` go by the date on which an overnight appointment starts.
+- An appointment that's on none of the planner's dates gets a warning, and the pages are still saved.
+- The time scale covers whole hours, and is shaded outside the working hours.
+- Up to two all-day appointments go above a day's hours. If there are more, it shows the first and a
+  count, and the rest are listed beside the week.
+- Month spreads are summaries, which shorten names and count what doesn't fit.
+- An appointment's color comes from its name, so different ones may share a color.
+- A binder is refused if a hole breaks the top or the bottom edge, or less than 40 x 55 mm is left to
+  write on. A hole may break the bound edge, as the slots for discs do. No length is over 10 m.
+- A run removes the earlier pages before it saves its own, so one that's cut short leaves pages
+  missing. It changes nothing if a file that it didn't write is named like a page.
