@@ -61,11 +61,7 @@ fn Book.add_week(edit self, week: Week, months: [YearMonth], further_pages: [Lis
       == pages_with(old @pages, day) + if week.start <= day < week.start + 7 { 1 } else { 0 }
   }
 
-  for month in months {
-    invariant every day: Int { pages_with(@pages, day) == pages_with(old @pages, day) }
-
-    @add_spread(:month(month))
-  }
+  for month in months { @add_spread(:month(month)) }
 
   @add_spread(:week(week))
   spec with_week = @pages
@@ -96,7 +92,6 @@ pub fn plan(
   first_week = calendar.week_of(range.first, first_weekday)
   var week = first_week
   while week.start <= range.last.day_number() {
-    invariant first_week.start <= week.start
     invariant every day: Int {
       pages_with(book.pages, day) == if first_week.start <= day < week.start { 1 } else { 0 }
     }
