@@ -68,7 +68,7 @@ its name, the name is listed beside the week, and on further pages if need be.
   weekday. No other date has one.
 - The two halves of a week or a month are on an even page and the next one, so they face each other.
   The number of pages is even.
-- The boxes of a day's appointments that overlap in time lie side by side, and none hides another.
+- The boxes of a day's timed appointments lie side by side if they overlap, and none hides another.
   Each starts at its time on the scale, and its height is its minutes times the scale.
 - A page's writing area is at least 2 mm from every hole, and the left and right ones mirror each
   other.

@@ -15,6 +15,8 @@ pub type Page =
 
 // Returns the side of the page at this index, which is one less than its number.
 pub fn side_at(index: Size) -> Side {
+  claim (result == :left) == ((index + 1) % 2 == 0)
+
   if index % 2 == 0 { :right } else { :left }
 }
 
@@ -81,7 +83,9 @@ pub fn plan(
   further_pages: fn(Week) -> List<List<Line>>,
 ) -> Book {
   claim every day: Int {
-    if range.has_day(day) { pages_with(result.pages, day) == 1 }
+    if range.first.day_number() <= day <= range.last.day_number() {
+      pages_with(result.pages, day) == 1
+    }
   }
 
   claim result.pages.size % 2 == 0

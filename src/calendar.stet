@@ -35,11 +35,13 @@ pub fn long_date(date: Date) -> Text { "{date.day} {month_name(date.month)} {dat
 // Both ends are included.
 pub data DateRange { first: Date, last: Date } where first.day_number() <= last.day_number()
 
-pub fn DateRange.has_day(self, day: Int) -> Bool {
-  @first.day_number() <= day <= @last.day_number()
-}
+fn DateRange.has_day(self, day: Int) -> Bool { @first.day_number() <= day <= @last.day_number() }
 
-pub fn DateRange.has(self, date: Date) -> Bool { @has_day(date.day_number()) }
+pub fn DateRange.has(self, date: Date) -> Bool {
+  claim result == not (date.is_before(@first) or date.is_after(@last))
+
+  @has_day(date.day_number())
+}
 
 // Seven days, from the day whose number is `start`. It isn't a Date, as the first and the last week
 // may reach outside the years that a Date can hold.
