@@ -91,6 +91,12 @@ pub fn Week.columns(self, side: Side, range: DateRange) -> List<Column> {
 
   var columns = List<Column>()
   for day in from..to {
+    // The prover can find this itself, but only by a long search.
+    invariant every each: Date {
+      columns.count(column => column.date == each)
+        == if range.has(each) and from <= each.day_number() < day { 1 } else { 0 }
+    }
+
     date: Date? = if range.has_day(day) { Date.from_day_number(day) } else { none }
     columns.push(Column { weekday: weekday_of_day(day), date })
   }
