@@ -1,17 +1,25 @@
 // Saves the pages in a folder, in place of any from an earlier run.
 import io
+import ./seal
 import ./svg
 
-// A file that's named like a page, but that this program didn't write.
-pub data ForeignFile { name: Text }
+// Why a file that's named like a page can't be replaced.
+pub table Objection | message: Str {
+  not_a_page        | "isn't a planner page"
+  broken_seal       | "has been changed or renamed, or is from an older version"
+}
+
+pub data ForeignFile { name: Text, objection: Objection }
 
 // The numbers are padded to one width, so that the names sort in the pages' order.
 fn page_name(number: Int, count: Int) -> Text {
   "page-{number.zero_pad(max(3, "{count}".size))}.svg"
 }
 
+// Many disks ignore case, so a name in capitals could be in a page's way too.
 fn is_page_name(name: Str) -> Bool {
-  number = name.strip_prefix("page-")?.strip_suffix(".svg") else return false
+  lower = name.lower_ascii()
+  number = lower.strip_prefix("page-")?.strip_suffix(".svg") else return false
   number.size >= 3 and number.bytes.all(byte => byte.is_digit())
 }
 
@@ -19,7 +27,16 @@ fn is_page_name(name: Str) -> Bool {
 fn earlier_pages(folder: Path) -> List<Text> {
   names = io.list_names(folder).filter(is_page_name)
   for name in names {
-    if not io.read("{folder}/{name}").contains(svg.signature) { fail ForeignFile { name } }
+    contents = io.read("{folder}/{name}")
+    if not seal.is_intact(name, contents) {
+      objection: Objection = if contents.contains(svg.signature) {
+        :broken_seal
+      } else {
+        :not_a_page
+      }
+
+      fail ForeignFile { name, objection }
+    }
   }
 
   names
@@ -33,7 +50,8 @@ pub fn save(folder: Path, count: Size, page: fn(Size) -> Text) {
   // The old pages all go first, so that a run that's cut short can't leave a mix of two planners.
   for name in earlier_pages(folder) { io.remove("{folder}/{name}") }
   for index in 0..count {
-    io.save("{folder}/{page_name(index + 1, count)}", page(index))
+    name = page_name(index + 1, count)
+    io.save("{folder}/{name}", seal.sealed(name, page(index)))
   }
 }
 

@@ -42,7 +42,7 @@ fn main() -> u8 {
   ) catch e {
     reason = match e {
       folder.ForeignFile(file) =>
-        "{file.name} isn't a planner page, so move it or choose another folder"
+        "{file.name} {file.objection.message}, so move it or choose another folder"
       io.Error(failure) => "{failure.unquoted()}"
     }
 

@@ -16,6 +16,11 @@ fn with_tool(scene: fn()) {
 
 fn saved(path: Str) -> Text { read_file(path) else panic("{path} wasn't saved") }
 
+// Returns what's in the files that june.txt makes.
+fn eight_pages() -> List<Text?> {
+  List.filled_by(8, index => read_file("pages/page-00{index + 1}.svg"))
+}
+
 test "the pages are saved with their numbers" with scenarios {
   with_tool(() => {
     expect run_command("week.txt --out pages")
@@ -68,6 +73,32 @@ test "nothing changes if someone else's file is named like a page" with scenario
     }
 
     expect saved("pages/page-002.svg").contains("June") and saved("pages/page-003.svg") == "mine"
+  })
+}
+
+test "a page that I've copied, changed or renamed is mine, and nothing changes" with scenarios {
+  with_tool(() => {
+    expect run_command("june.txt -o pages").exit_code == 0
+    page = saved("pages/page-002.svg")
+    (name, mine) = each(
+      ("page-500.svg", page.replace("</svg>", "<text>My own</text></svg>")),
+      ("page-500.svg", page),
+      ("page-0002.svg", page),
+      ("Page-500.SVG", page),
+      ("page-003.svg", page),
+      ("page-002.svg", page.replace("June", "Juni")),
+      ("page-002.svg", page + "<!-- My own -->"),
+      ("page-002.svg", page.cut_text("<!--").0 + ""),  // as it was saved before there were seals
+    )
+    write_file("pages/{name}", mine)
+    before = eight_pages()
+    expect run_command("week.txt -o pages") == CommandResult {
+      exit_code: 3,
+      stderr: "planner: couldn't save the pages: {name} has been changed or renamed, "
+        + "or is from an older version, so move it or choose another folder\n",
+    }
+
+    expect saved("pages/{name}") == mine and eight_pages() == before
   })
 }
 

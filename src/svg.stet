@@ -4,7 +4,7 @@ import ./binder { Binder, Side }
 import ./geometry { Rect, in_mm }
 import ./marks { Label, Mark }
 
-// Every page has this description, which tells it from other people's files.
+// Every page has this description, which stays even if someone changes the page.
 pub const signature = "A page of a ring binder planner"
 
 // Lets a line on the edge of the writing area keep its thickness. It's far less than the clearance
