@@ -38,6 +38,6 @@
   write on. A hole may break the bound edge, as the slots for discs do. No length is over 10 m.
 - A run removes the earlier pages before it saves its own, so one that's cut short leaves pages
   missing. It changes nothing if a file that it didn't write is named like a page, in any case of
-  letters. That includes a page that I've changed, or copied or renamed to another number.
+  letters. That includes a link, and a page that I've changed, or copied or renamed to another number.
 - A page ends with a seal: a comment with its file's name and a digest. Pages from before there were
   seals can't be told from changed ones, so they have to be moved or removed by hand, once.

@@ -25,18 +25,19 @@ fn is_page_name(name: Str) -> Bool {
 
 // Returns the names of the pages that are in the folder already.
 fn earlier_pages(folder: Path) -> List<Text> {
-  names = io.list_names(folder).filter(is_page_name)
-  for name in names {
+  var names = List<Text>()
+  for entry in io.list(folder) {
+    name = entry.name
+    if not is_page_name(name) { continue }
+    if entry.stat.kind != :file { fail ForeignFile { name, objection: :not_a_page } }
+
     contents = io.read("{folder}/{name}")
     if not seal.is_intact(name, contents) {
-      objection: Objection = if contents.contains(svg.signature) {
-        :broken_seal
-      } else {
-        :not_a_page
-      }
-
-      fail ForeignFile { name, objection }
+      is_a_page = contents.contains(svg.signature)
+      fail ForeignFile { name, objection: if is_a_page { :broken_seal } else { :not_a_page } }
     }
+
+    names.push(name)
   }
 
   names
@@ -51,7 +52,7 @@ pub fn save(folder: Path, count: Size, page: fn(Size) -> Text) {
   for name in earlier_pages(folder) { io.remove("{folder}/{name}") }
   for index in 0..count {
     name = page_name(index + 1, count)
-    io.save("{folder}/{name}", seal.sealed(name, page(index)))
+    io.save_new("{folder}/{name}", seal.sealed(name, page(index)))
   }
 }
 

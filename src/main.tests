@@ -1,4 +1,5 @@
 // These tests run the real main on a simulated machine.
+import sim
 import server/scenarios { CommandResult, check_concurrent, read_file, run_command, write_file }
 
 const paper = "page: 95 x 171 mm\nholes: 22, 149 mm\nhole inset: 6 mm\n"
@@ -99,6 +100,29 @@ test "a page that I've copied, changed or renamed is mine, and nothing changes" 
     }
 
     expect saved("pages/{name}") == mine and eight_pages() == before
+  })
+}
+
+test "a file of mine that appears during a run is never replaced" with scenarios {
+  with_tool(() => {
+    operation = each(1..=120)
+    (run, appeared) = sim.pause_at_file_operation(
+      operation,
+      1m,
+      () => run_command("week.txt -o pages"),
+      _ => {
+        is_free = read_file("pages/page-006.svg") is none
+        if is_free { write_file("pages/page-006.svg", "mine") }
+        is_free
+      },
+    )
+
+    if operation == 120 { expect appeared is none }  // So no operation was left out.
+    if appeared == true {
+      expect run.exit_code == 3 and saved("pages/page-006.svg") == "mine"
+    } else {
+      expect run.exit_code == 0
+    }
   })
 }
 

@@ -23,6 +23,18 @@ expect_exit 0 "$PROGRAM" year.txt --out pages
 expect_text out 'Saved 132 pages'
 test "$(ls pages | wc -l)" = 132
 
+# Nothing changes if a link to a page, a folder or a pipe has the page's name.
+mkdir pages/kept
+mv pages/page-132.svg pages/kept
+for make in 'ln -s kept/page-132.svg' mkdir mkfifo; do
+  $make pages/page-132.svg
+  before=$(ls -il pages)
+  expect_exit 3 "$PROGRAM" year.txt --out pages
+  expect_text err "page-132.svg isn't a planner page"
+  test "$(ls -il pages)" = "$before"
+  rm -r pages/page-132.svg
+done
+
 expect_exit 2 "$PROGRAM" missing --out pages
 expect_text err 'no such file or folder'
 
