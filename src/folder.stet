@@ -23,15 +23,46 @@ fn is_page_name(name: Str) -> Bool {
   number.size >= 3 and number.bytes.all(byte => byte.is_digit())
 }
 
+fn page_path(folder: Path, name: Str) -> Path { "{folder}/{name}" }
+
+spec fn was_found_intact(folder: Path, name: Str) -> Bool {
+  any io.read(path, _) returned contents {
+    path == page_path(folder, name) and seal.is_intact(name, contents)
+  }
+}
+
+spec fn were_removed(folder: Path, names: [Text]) -> Bool {
+  every name in names {
+    any io.remove(path, _) returned _ { path == page_path(folder, name) }
+  }
+}
+
+spec fn has_every_page(names: [Text], entries: [io.Entry]) -> Bool {
+  every entry in entries {
+    if is_page_name(entry.name) { names.has(entry.name) }
+  }
+}
+
 // Returns the names of the pages that are in the folder already.
 fn earlier_pages(folder: Path) -> List<Text> {
+  claim if succeeds {
+    every name in result { was_found_intact(folder, name) }
+  }
+
+  claim if succeeds {
+    any io.list(listed) returned entries { listed == folder and has_every_page(result, entries) }
+  }
+
+  found = io.list(folder)
   var names = List<Text>()
-  for entry in io.list(folder) {
+  for at, entry in found {
+    invariant has_every_page(names, found[..at])
+
     name = entry.name
     if not is_page_name(name) { continue }
     if entry.stat.kind != :file { fail ForeignFile { name, objection: :not_a_page } }
 
-    contents = io.read("{folder}/{name}")
+    contents = io.read(page_path(folder, name))
     if not seal.is_intact(name, contents) {
       is_a_page = contents.contains(svg.signature)
       fail ForeignFile { name, objection: if is_a_page { :broken_seal } else { :not_a_page } }
@@ -45,14 +76,38 @@ fn earlier_pages(folder: Path) -> List<Text> {
 
 // Saves `count` pages. `page` returns the one at an index.
 pub fn save(folder: Path, count: Size, page: fn(Size) -> Text) {
+  // A file is only removed if it was read, and had the seal for its name and its contents.
+  claim before io.remove(path, _) {
+    any name: Text {
+      path == page_path(folder, name) and was_found_intact(folder, name)
+    }
+  }
+
+  // None is removed until all have been looked at, and none is saved until all are gone.
+  claim before io.remove(_, _) { earlier_pages(folder) returned _ }
+  claim before io.save_new(_, _, _) {
+    any earlier_pages(searched) returned names {
+      searched == folder and were_removed(folder, names)
+    }
+  }
+
+  // Nothing else changes a file, and `save_new` never replaces one.
+  claim never uses files except [files.read, io.make_folders, io.lock, io.remove, io.save_new]
+
   io.make_folders(folder)
   _lock = io.lock("{folder}/")
 
   // The old pages all go first, so that a run that's cut short can't leave a mix of two planners.
-  for name in earlier_pages(folder) { io.remove("{folder}/{name}") }
+  earlier = earlier_pages(folder)
+  for at, name in earlier {
+    invariant were_removed(folder, earlier[..at])
+
+    io.remove(page_path(folder, name))
+  }
+
   for index in 0..count {
     name = page_name(index + 1, count)
-    io.save_new("{folder}/{name}", seal.sealed(name, page(index)))
+    io.save_new(page_path(folder, name), seal.sealed(name, page(index)))
   }
 }
 

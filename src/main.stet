@@ -10,6 +10,9 @@ import ./folder
 import ./pages
 import ./planner_file
 
+// So the claims of `folder.save` cover all that's done to anyone's files.
+claim never uses files except [files.read, folder.save]
+
 // Rules dated planner pages for a ring binder, as numbered SVG files.
 data Options {
   file: cli.File,  // describes the binder, the dates and the appointments

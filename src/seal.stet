@@ -14,3 +14,8 @@ pub fn is_intact(name: Str, contents: [u8]) -> Bool {
   page_size = contents.size - seal(name, []).size
   page_size >= 0 and contents == sealed(name, contents[..page_size])
 }
+
+// So the next run can always replace what this one saves.
+pub proof fn a_sealed_page_is_intact(name: Str, page: [u8]) {
+  claim is_intact(name, sealed(name, page))
+}
