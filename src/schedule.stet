@@ -14,7 +14,47 @@ pub type Repeat =
 
 pub data Schedule { repeat: Repeat, period: DateRange, exceptions: List<DateRange> = [] }
 
+// What a schedule means, in a calendar's terms and without the code's arithmetic.
+pub spec fn asks_for(schedule: Schedule, date: Date) -> Bool {
+  is_between(date, schedule.period)
+    and every exception in schedule.exceptions { not is_between(date, exception) }
+    and match schedule.repeat {
+      :every_days(count) => (date.day_number() - schedule.period.first.day_number()) % count == 0
+      :weekly(weekdays) => any weekday in weekdays { is_a(weekday, date) }
+      :monthly(day, months) => months.has(date.month) and is_the(day, date)
+    }
+}
+
+spec fn is_between(date: Date, range: DateRange) -> Bool {
+  not (date.is_before(range.first) or date.is_after(range.last))
+}
+
+spec fn is_a(weekday: Weekday, date: Date) -> Bool { date.weekday() == Int(weekday) + 1 }
+
+spec fn is_the(day: DayOfMonth, date: Date) -> Bool {
+  match day {
+    :numbered(number) => date.day == number
+    :last_day => every other: Date { not is_later_in_month(other, date) }
+    :nth(nth, weekday) => is_a(weekday, date) and count_in_month(weekday, date, date.day) == nth
+    :last(weekday) => is_a(weekday, date) and every other: Date {
+      not (is_later_in_month(other, date) and is_a(weekday, other))
+    }
+  }
+}
+
+spec fn is_later_in_month(other: Date, date: Date) -> Bool {
+  other.year_month() == date.year_month() and other.day > date.day
+}
+
+// Counts a weekday among the first days of the date's month.
+spec fn count_in_month(weekday: Weekday, date: Date, days: Int) -> Int {
+  if not 1 <= days <= 31 { return 0 }
+  count_in_month(weekday, date, days - 1) + if is_a(weekday, date.with_day(days)) { 1 } else { 0 }
+}
+
 pub fn Schedule.falls_on(self, date: Date) -> Bool {
+  claim result == asks_for(self, date)
+
   if not @period.has(date) or @exceptions.any(range => range.has(date)) { return false }
 
   match @repeat {
@@ -26,6 +66,18 @@ pub fn Schedule.falls_on(self, date: Date) -> Bool {
 
 // A month that has no such day, such as a 31st or a fifth Friday, is skipped.
 fn DayOfMonth.matches(self, date: Date) -> Bool {
+  claim result == is_the(self, date)
+
+  proof weekdays_recur(date)
+  proof counts_weeks(date, date.day)
+  prove if date.day < time.days_in_month(date.year, date.month) {
+    is_later_in_month(date.with_day(date.day + 1), date)
+  }
+
+  prove if date.day + 7 <= time.days_in_month(date.year, date.month) {
+    is_later_in_month(date.with_day(date.day + 7), date)
+  }
+
   month_length = time.days_in_month(date.year, date.month)
   match self {
     :numbered(day) => date.day == day
@@ -33,4 +85,44 @@ fn DayOfMonth.matches(self, date: Date) -> Bool {
     :nth(nth, weekday) => weekday_of(date) == weekday and date.day.ceil_div(7) == nth
     :last(weekday) => weekday_of(date) == weekday and date.day + 7 > month_length
   }
+}
+
+proof fn weekdays_recur(date: Date) {
+  claim every other: Date {
+    if other.year_month() == date.year_month() {
+      (other.weekday() == date.weekday()) == ((other.day - date.day) % 7 == 0)
+    }
+  }
+}
+
+proof fn counts_weeks(date: Date, days: Int) {
+  require 0 <= days <= date.day
+
+  claim count_in_month(weekday_of(date), date, days) == (days + 6 - (date.day - 1) % 7) / 7
+
+  weekdays_recur(date)
+  if days > 0 { counts_weeks(date, days - 1) }
+}
+
+// Nobody misses the accounts, or does them twice: every month has exactly one last Friday, and it's
+// a Friday. The same goes for the other weekdays.
+pub proof fn each_month_has_one_last(weekday: Weekday, month: time.YearMonth) {
+  claim any date: Date {
+    date.year_month() == month and DayOfMonth.last(weekday).matches(date)
+  }
+
+  claim every a: Date {
+    every b: Date {
+      if a.year_month() == month
+          and b.year_month() == month
+          and DayOfMonth.last(weekday).matches(a)
+          and DayOfMonth.last(weekday).matches(b) {
+        a == b
+      }
+    }
+  }
+
+  end = month.last_day()
+  found = end.with_day(end.day - (end.weekday() + 6 - Int(weekday)) % 7)
+  prove found.year_month() == month and DayOfMonth.last(weekday).matches(found)
 }
