@@ -3,7 +3,7 @@ import time { Date }
 import ./calendar { DateRange }
 import ./clock { Minute, Span, minutes_per_day }
 import ./lanes
-import ./schedule { Schedule }
+import ./schedule { Schedule, asks_for }
 
 pub type Timing =
   | all_day
@@ -12,9 +12,23 @@ pub type Timing =
 
 pub data Appointment { schedule: Schedule, timing: Timing, title: Text }
 
+spec fn minutes_from(start: Minute, end: Minute) -> Int {
+  end - start + if end < start { minutes_per_day } else { 0 }
+}
+
 // Returns the timing from one time to another, which is on the next day if it's the earlier.
 // Returns none if the two are the same, or the start is 24:00.
 pub fn timing_between(start: Minute, end: Minute) -> Timing? {
+  claim match result {
+    none => start == end or start == minutes_per_day
+    some(:all_day) => false
+    some(:within_day(span)) => span.start == start and span.minutes() == minutes_from(start, end)
+    some(:overnight(evening, morning)) => evening.start == start
+      and evening.end == minutes_per_day
+      and morning.start == 0
+      and evening.minutes() + morning.minutes() == minutes_from(start, end)
+  }
+
   if start == end or start == minutes_per_day { return none }
   if start < end { return :within_day(Span { start, end }) }
 
@@ -30,11 +44,43 @@ pub data Agenda { all_day: List<Text> = [], bookings: List<Booking> = [] }
 
 pub fn Agenda.spans(self) -> List<Span> { @bookings.map(booking => booking.span) }
 
+// The names of the all-day appointments that were asked for on this date.
+pub spec fn all_day_on(appointments: [Appointment], date: Date) -> [Text] {
+  appointments
+    .filter(each => each.timing == :all_day and asks_for(each.schedule, date))
+    .map(each => each.title)
+}
+
+// What was asked for at a time on this date, or on the night before it.
+pub spec fn booked_on(appointments: [Appointment], date: Date) -> [Booking] {
+  appointments.flat_map(each => parts_on(each, date))
+}
+
+spec fn parts_on(appointment: Appointment, date: Date) -> [Booking] {
+  Appointment { schedule, timing, title } = appointment
+  starts_today = asks_for(schedule, date)
+  started_yesterday = date.plus_days(-1) is some(yesterday) and asks_for(schedule, yesterday)
+  match timing {
+    :all_day => []
+    :within_day(span) => if starts_today { [Booking { span, title }] } else { [] }
+    :overnight(evening, morning) => (if starts_today {
+      [Booking { span: evening, title }]
+    } else {
+      []
+    }) + if started_yesterday { [Booking { span: morning, title }] } else { [] }
+  }
+}
+
 pub fn agenda(appointments: [Appointment], date: Date) -> Agenda {
+  claim result.all_day == all_day_on(appointments, date)
+  claim is_permutation(result.bookings, booked_on(appointments, date))
   claim lanes.in_order(result.spans())
 
   var found = Agenda {}
-  for Appointment { schedule, timing, title } in appointments {
+  for at, Appointment { schedule, timing, title } in appointments {
+    invariant found.all_day == all_day_on(appointments[..at], date)
+    invariant found.bookings == booked_on(appointments[..at], date)
+
     if schedule.falls_on(date) {
       match timing {
         :all_day => found.all_day.push(title)
