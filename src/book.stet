@@ -48,8 +48,7 @@ fn Book.add_spread(edit self, spread: Spread) {
   @pages.push(:half(spread, :right))
 }
 
-// `Week.columns` claims that such a page has exactly one column for the day, if it's in the range.
-pub spec fn has_column_for(page: Page, day: Int) -> Bool {
+spec fn has_column_for(page: Page, day: Int) -> Bool {
   page is :half(:week(week), side) and calendar.is_on_side(day, week, side)
 }
 
@@ -57,10 +56,41 @@ spec fn pages_with(pages: [Page], day: Int) -> Int {
   pages.count(page => has_column_for(page, day))
 }
 
+// Counts the columns that a date has on the weekly pages.
+pub spec fn columns_with(pages: [Page], range: DateRange, date: Date) -> Int {
+  pages.sum(page => columns_on(page, range, date))
+}
+
+spec fn columns_on(page: Page, range: DateRange, date: Date) -> Int {
+  :half(:week(week), side) = page else return 0
+  week.columns(side, range).count(column => column.date == date)
+}
+
+proof fn a_page_has_one_column(pages: [Page], range: DateRange, date: Date) {
+  claim columns_with(pages, range, date)
+    == if range.has(date) { pages_with(pages, date.day_number()) } else { 0 }
+}
+
+spec fn starts_on(week: Week, weekday: Weekday) -> Bool {
+  (week.start + 3).floor_mod(7) == Int(weekday)
+}
+
+pub spec fn weeks_start_on(pages: [Page], weekday: Weekday) -> Bool {
+  every page in pages {
+    if page is :half(:week(week), _) { starts_on(week, weekday) }
+  }
+}
+
 fn Book.add_week(edit self, week: Week, months: [YearMonth], further_pages: [List<Line>]) {
   claim every day: Int {
     pages_with(@pages, day)
       == pages_with(old @pages, day) + if week.start <= day < week.start + 7 { 1 } else { 0 }
+  }
+
+  claim every weekday: Weekday {
+    if weeks_start_on(old @pages, weekday) and starts_on(week, weekday) {
+      weeks_start_on(@pages, weekday)
+    }
   }
 
   for month in months { @add_spread(:month(month)) }
@@ -88,6 +118,11 @@ pub fn plan(
     }
   }
 
+  claim every date: Date {
+    columns_with(result.pages, range, date) == if range.has(date) { 1 } else { 0 }
+  }
+
+  claim weeks_start_on(result.pages, first_weekday)
   claim result.pages.size % 2 == 0
 
   var book = Book { pages: [] }
@@ -100,11 +135,19 @@ pub fn plan(
       pages_with(book.pages, day) == if first_week.start <= day < week.start { 1 } else { 0 }
     }
 
+    invariant starts_on(week, first_weekday) and weeks_start_on(book.pages, first_weekday)
+
     book.add_week(week, months_begun(week, range), further_pages(week))
     week = Week { start: week.start + 7 }
   }
 
   book.turn_to(:right)  // The last sheet has a back too.
+  prove every date: Date {
+    columns_with(book.pages, range, date) == if range.has(date) { 1 } else { 0 }
+  } by {
+    a_page_has_one_column(book.pages, range, date)
+  }
+
   book
 }
 

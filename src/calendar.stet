@@ -45,7 +45,10 @@ pub fn DateRange.has(self, date: Date) -> Bool {
 
 // Seven days, from the day whose number is `start`. It isn't a Date, as the first and the last week
 // may reach outside the years that a Date can hold.
-pub data Week { start: Int }
+pub data Week { start: NearbyDay }
+
+// A day that's at most a week outside the range of `time.DayNumber`.
+pub type NearbyDay = Int where -719_528 - 7 <= it <= 2_932_896 + 7
 
 pub fn week_of(date: Date, first_weekday: Weekday) -> Week {
   claim result.start <= date.day_number() < result.start + 7

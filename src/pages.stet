@@ -1,4 +1,5 @@
 // Joins the order of the pages to their drawings.
+import time { Date }
 import ./book { Book }
 import ./frame { Frame }
 import ./marks { Mark }
@@ -9,6 +10,14 @@ import ./svg
 import ./week_pages
 
 pub fn plan(planner: Planner) -> Book {
+  // Each of my dates has exactly one column on the weekly pages, and no other date has one.
+  claim every date: Date {
+    book.columns_with(result.pages, planner.range, date)
+      == if planner.range.has(date) { 1 } else { 0 }
+  }
+
+  claim book.weeks_start_on(result.pages, planner.first_weekday)
+
   book.plan(
     planner.range,
     planner.first_weekday,
