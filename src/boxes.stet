@@ -1,7 +1,7 @@
 // Draws an appointment's box, and fits its name into it.
 import ./geometry { Rect }
 import ./lettering
-import ./marks { Label, Mark, Paint, Role }
+import ./marks { Label, Mark, Paint, Role, timetable }
 
 // `is_named` is false if the box is too small for the whole title.
 pub data DrawnBox { marks: List<Mark>, is_named: Bool }
@@ -10,6 +10,8 @@ const tints: List<Paint> = [:blue, :green, :yellow, :orange, :pink, :purple, :te
 
 // The title picks the color, so that an appointment keeps it all year and in the next planner too.
 pub fn tint(title: Str) -> Paint {
+  claim result != :shade
+
   var hash = 0
   for byte in title.bytes { hash = (hash * 31 + byte) % 1_000_003 }
   tints[hash % tints.size]
@@ -18,6 +20,8 @@ pub fn tint(title: Str) -> Paint {
 // Tries the title upright and then turned on its side, each in two sizes, before it shortens it.
 // The time comes under it if there's room.
 pub fn draw(box: Rect, title: Str, time: Str?, em: Int) -> DrawnBox {
+  claim timetable(result.marks) == [:box(tint(title), box)]
+
   outline: List<Mark> = [:box(tint(title), box)]
   small = em * 17 / 20
   for is_turned in [false, true] {

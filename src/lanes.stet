@@ -3,7 +3,7 @@ import ./clock { Span }
 import ./geometry { Rect }
 import ./time_scale { TimeScale }
 
-spec fn overlap(a: Span, b: Span) -> Bool { a.start < b.end and b.start < a.end }
+pub spec fn overlap(a: Span, b: Span) -> Bool { a.start < b.end and b.start < a.end }
 
 pub spec fn in_order(spans: [Span]) -> Bool {
   every j in 0..spans.size {

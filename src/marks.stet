@@ -47,6 +47,17 @@ pub data Label {
   is_turned: Bool = false,  // it reads upward
 }
 
+// The marks that say what happens when: the dates, weekdays and hours, and the appointments' boxes.
+pub spec fn timetable(page: [Mark]) -> [Mark] { page.filter(mark => is_in_timetable(mark)) }
+
+pub spec fn is_in_timetable(mark: Mark) -> Bool {
+  match mark {
+    :line(_, _) => false
+    :box(paint, _) => paint != :shade
+    :label(label) => label.role is :date | :weekday | :hour
+  }
+}
+
 pub fn across(pen: Pen, left: Int, right: Int, y: Int) -> Mark {
   :line(pen, Rect { left, top: y, right, bottom: y })
 }

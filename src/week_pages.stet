@@ -16,6 +16,8 @@ import ./time_scale { TimeScale }
 
 // The measurements of one page of a week.
 type Layout { grid: Grid, scale: TimeScale }
+  claim @grid.frame.em >= 1400
+  claim @scale.top == day_heads_bottom(@grid.frame) + day_column.all_day_height(@grid.frame.em)
 
 // Both pages get the hours that the whole week needs, so that they line up.
 fn Layout.new(planner: Planner, week: Week, side: Side) -> Layout {
