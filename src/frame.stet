@@ -1,7 +1,7 @@
 // What every page has: a heading, a body and a page number.
 import ./binder { Binder, Side }
 import ./geometry { Rect, mm }
-import ./marks { Anchor, Label, Mark, Role, across }
+import ./marks { Anchor, Label, Mark, Role, across, timetable }
 
 pub data Frame {
   side: Side,
@@ -28,6 +28,8 @@ pub fn Frame.ruling(self) -> Int { 3 * mm + @em }
 // Draws the heading at the outer edge, where it's seen when leafing through, and the caption at the
 // bound edge.
 pub fn Frame.header(self, heading: Str, caption: Str? = none) -> List<Mark> {
+  claim timetable(result) == []
+
   y = @area.top + @em * 17 / 10
   var header: List<Mark> = [
     @at_edge(@side, :heading, heading, @em * 17 / 10, y),

@@ -37,6 +37,8 @@ pub fn Grid.notes(self) -> Rect {
 
 // Returns a weekday's full name if every weekday's would fit in this width, and else its short one.
 pub fn weekday_label(weekday: Weekday, size: Int, max_width: Int) -> Text {
+  claim result == weekday.title or result == weekday.short_title()
+
   if Weekday.all.all(day => lettering.width(day.title, size) <= max_width) {
     weekday.title
   } else {

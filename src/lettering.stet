@@ -14,6 +14,8 @@ const ascii_widths: [Int; 95] = [
 
 // Beyond ASCII this is an estimate, which errs on the wide side for most characters.
 fn char_width(c: Char) -> Int {
+  claim 0 <= result <= 1250
+
   if c is ' '..='~' { return ascii_widths[Int(c) - Int(' ')] }
   if c == '–' { return 556 }
 
@@ -26,8 +28,15 @@ fn char_width(c: Char) -> Int {
 
 // Returns the width of a line in a font of this size.
 pub fn width(text: Str, size: Int) -> Int {
+  claim if size >= 0 { 0 <= result and 4 * result < 5 * text.size * size + 4 }
+
   var thousandths = 0
-  for c in text.chars { thousandths += char_width(c) }
+  for c in text.chars {
+    invariant 0 <= thousandths <= 1250 * (text.size - _rest.size)
+
+    thousandths += char_width(c)
+  }
+
   (thousandths * size).ceil_div(1000)
 }
 

@@ -4,9 +4,9 @@ import ./calendar { Weekday }
 import ./day_column { Unnamed }
 import ./geometry { Rect }
 import ./lettering
-import ./marks { Label, Mark, Role, across, ruled_lines }
+import ./marks { Label, Mark, Role, across, ruled_lines, timetable }
 
-pub data Line { role: Role, text: Text }
+pub data Line { role: Role, text: Text } where role is :time | :listed | :caption
 
 pub data Listing { beside_week: List<Line>, further_pages: List<List<Line>> }
 
@@ -79,8 +79,12 @@ fn into_pages(paragraphs: [List<Line>], rows: Int) -> List<List<Line>> {
 
 // Draws the lines from the top of an area, and rules what's left of it for writing.
 pub fn draw(lines: [Line], area: Rect, em: Int, ruling: Int) -> List<Mark> {
+  claim timetable(result) == []
+
   var drawn = List<Mark>()
   for row, Line { role, text } in lines {
+    invariant timetable(drawn) == []
+
     top = area.top + row * row_height(em)
 
     // A rule under each entry shows which time goes with which name.

@@ -68,6 +68,8 @@ pub fn down(pen: Pen, x: Int, top: Int, bottom: Int) -> Mark {
 
 // Rules lines to write on, from one gap below the top.
 pub fn ruled_lines(area: Rect, gap: Int) -> List<Mark> {
+  claim timetable(result) == []
+
   List.filled_by(
     max(area.height(), 0) / gap,
     row => across(:ruling, area.left, area.right, area.top + (row + 1) * gap),

@@ -1,6 +1,8 @@
 // Draws a week: a column for each day, all on one time scale.
+part week_reading
+
 import time { Date }
-import ./appointments { agenda }
+import ./appointments { Agenda, agenda }
 import ./binder { Side }
 import ./calendar { Column, Week, Weekday, month_name }
 import ./clock { Span }
@@ -10,7 +12,7 @@ import ./geometry { Rect }
 import ./grid { Grid }
 import ./lettering
 import ./listing { Entries, Line, Listing }
-import ./marks { Label, Mark, across, down }
+import ./marks { Label, Mark, across, down, timetable }
 import ./planner { Planner }
 import ./time_scale { TimeScale }
 
@@ -18,9 +20,16 @@ import ./time_scale { TimeScale }
 type Layout { grid: Grid, scale: TimeScale }
   claim @grid.frame.em >= 1400
   claim @scale.top == day_heads_bottom(@grid.frame) + day_column.all_day_height(@grid.frame.em)
+  claim @grid.column_width() >= 5 * @grid.frame.em
 
 // Both pages get the hours that the whole week needs, so that they line up.
 fn Layout.new(planner: Planner, week: Week, side: Side) -> Layout {
+  claim result.grid.frame.side == side
+  claim result.scale.bottom() <= planner.binder.writing_area(side).bottom
+  claim every date in week.dates(planner.range) {
+    is_covered(agenda(planner.appointments, date), result.scale)
+  }
+
   frame = Frame(planner.binder, side)
   spans = week.dates(planner.range).flat_map(date => agenda(planner.appointments, date).spans())
   hours = time_scale.hours_covering(planner.working_hours, spans)
@@ -101,6 +110,8 @@ fn months_between(first: Date, last: Date) -> Text {
 
 // Shades the time before and after work, and the days that are outside the range.
 fn Layout.shading(self, columns: [Column], working_hours: Span) -> List<Mark> {
+  claim timetable(result) == []
+
   days = Rect { ..@grid.days(), bottom: @scale.bottom() }
   var areas: List<Rect> = [
     Rect { ..days, top: @scale.top, bottom: @scale.y(working_hours.start) },
@@ -114,40 +125,47 @@ fn Layout.shading(self, columns: [Column], working_hours: Span) -> List<Mark> {
 }
 
 fn Layout.hour_lines(self) -> List<Mark> {
+  claim every mark in timetable(result) { @is_true_hour(mark) }
+
   (days, em) = (@grid.days(), @grid.frame.em)
   size = em * 9 / 10
   hour_height = 60 * @scale.per_minute
   hours_per_label = (size * 5 / 4).ceil_div(hour_height)
   var lines = List<Mark>()
   for minute in @scale.hours.start..=@scale.hours.end by 60 {
+    invariant every mark in timetable(lines) { @is_true_hour(mark) }
+
     y = @scale.y(minute)
     lines.push(across(:ruling, days.left, days.right, y))
     if minute < @scale.hours.end and hour_height >= 3 * em {
       lines.push(across(:faint, days.left, days.right, @scale.y(minute + 30)))
     }
 
-    if minute / 60 % hours_per_label == 0 {
-      lines.push(:label(Label {
-        role: :hour,
-        text: "{minute / 60}",
-        size,
-        x: days.left - em * 2 / 5,
-        y: y + size / 3,
-        anchor: :end,
-      }))
-    }
+    if minute / 60 % hours_per_label == 0 { lines.push(@hour_label(minute / 60, size)) }
   }
 
   for index in 0..=@grid.day_count() {
+    invariant every mark in timetable(lines) { @is_true_hour(mark) }
+
     lines.push(down(:border, @grid.day(index).left, days.top, @scale.bottom()))
   }
 
   lines
 }
 
+fn Layout.hour_label(self, hour: Int, size: Int) -> Mark {
+  claim @is_true_hour(result)
+
+  (x, y) = (@grid.days().left - @grid.frame.em * 2 / 5, @scale.y(hour * 60) + size / 3)
+  :label(Label { role: :hour, text: "{hour}", size, x, y, anchor: :end })
+}
+
 // Draws the date and the weekday at the top of a column. They stay together at its left, since a
 // weekday at the right would read as the next column's.
 fn Layout.day_head(self, index: Int, date: Date, weekday: Weekday) -> List<Mark> {
+  claim result.size == 2 and is_head(result[0], result[1], date, weekday)
+  claim every mark in result { is_in(mark, @grid.day(index)) }
+
   (area, em) = (@grid.day(index), @grid.frame.em)
   (x, y) = (area.left + em * 2 / 5, area.top + em * 9 / 5)
   number = Label { role: :date, text: "{date.day}", size: em * 8 / 5, x, y }
