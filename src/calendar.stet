@@ -78,6 +78,12 @@ pub spec fn is_on_side(day: Int, week: Week, side: Side) -> Bool {
 
 // Returns the columns of one half of a week, from left to right.
 pub fn Week.columns(self, side: Side, range: DateRange) -> List<Column> {
+  // The weekdays run in order from the week's first, on the left page and then the right.
+  claim result.size == if side == :left { 3 } else { 4 }
+  claim every i, column in result {
+    Int(column.weekday) == (@start + 3 + i + if side == :left { 0 } else { 3 }).floor_mod(7)
+  }
+
   claim every column in result {
     if column.date is some(date) { Int(column.weekday) + 1 == date.weekday() }
   }

@@ -71,6 +71,7 @@ pub fn draw(agenda: Agenda, column: Rect, scale: TimeScale, em: Int) -> DrawnDay
   proved require em >= 8 and column.top + all_day_height(em) <= scale.top
 
   claim shows(timetable(result.marks), agenda, column, scale)
+  claim every mark in timetable(result.marks) { is_box_in(mark, column) }
 
   inner = column.grown(-em / 8)
   var day = DrawnDay {}

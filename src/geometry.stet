@@ -13,6 +13,11 @@ pub fn Rect.width(self) -> Int { @right - @left }
 
 pub fn Rect.height(self) -> Int { @bottom - @top }
 
+// Says that each edge is a `Length` from the page's corner.
+pub spec fn Rect.is_on_paper(self) -> Bool {
+  0 <= @left <= @right <= 10_000_000 and 0 <= @top <= @bottom <= 10_000_000
+}
+
 // Moves each edge outward, or inward if `amount` is negative.
 pub fn Rect.grown(self, amount: Int) -> Rect {
   Rect {

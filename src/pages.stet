@@ -2,7 +2,7 @@
 import time { Date }
 import ./book { Book }
 import ./frame { Frame }
-import ./marks { Mark }
+import ./marks { Mark, timetable }
 import ./month_pages
 import ./plain_pages
 import ./planner { Planner }
@@ -27,6 +27,14 @@ pub fn plan(planner: Planner) -> Book {
 }
 
 pub fn draw(planner: Planner, pages: Book, index: Size) -> List<Mark> {
+  // A week's page shows the columns that `plan` counts, laid out for the side that it lies on.
+  claim if pages.pages[index] is :half(:week(week), _) {
+    week_pages.shows_week(timetable(result), planner, week, book.side_at(index))
+  }
+
+  // Only spreads have dates and boxes.
+  claim if pages.pages[index] is not :half(_, _) { timetable(result) == [] }
+
   frame = Frame(planner.binder, book.side_at(index))
   var page = match pages.pages[index] {
     :title(text) => return plain_pages.title(frame, text, planner.range)

@@ -3,18 +3,22 @@ import ./calendar { DateRange, long_date }
 import ./frame { Frame }
 import ./geometry { Rect }
 import ./lettering
-import ./marks { Label, Mark, Role, across, ruled_lines }
+import ./marks { Label, Mark, Role, across, ruled_lines, timetable }
 
 pub fn notes(frame: Frame) -> List<Mark> {
   frame.header("Notes") + ruled_lines(frame.body(), frame.ruling())
 }
 
 pub fn title(frame: Frame, text: Str, range: DateRange) -> List<Mark> {
+  claim timetable(result) == []
+
   area = frame.body()
   rule_y = area.top + area.height() * 2 / 5
   (lines, size) = fit_title(text, frame.em * 4, Rect { ..area, bottom: rule_y - frame.em })
   var page = List<Mark>()
   for row, line in lines {
+    invariant timetable(page) == []
+
     y = rule_y - frame.em - size / 4 - (lines.size - 1 - row) * lettering.line_height(size)
     page.push(centered(area, :heading, line, size, y))
   }

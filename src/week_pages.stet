@@ -18,7 +18,8 @@ import ./time_scale { TimeScale }
 
 // The measurements of one page of a week.
 type Layout { grid: Grid, scale: TimeScale }
-  claim @grid.frame.em >= 1400
+  claim @grid.frame.em >= 1400 and 0 <= @grid.gutter <= 10_000_000
+  claim @grid.frame.area.is_on_paper()
   claim @scale.top == day_heads_bottom(@grid.frame) + day_column.all_day_height(@grid.frame.em)
   claim @grid.column_width() >= 5 * @grid.frame.em
 
@@ -43,14 +44,34 @@ fn Layout.new(planner: Planner, week: Week, side: Side) -> Layout {
 fn day_heads_bottom(frame: Frame) -> Int { frame.body().top + frame.em * 11 / 5 }
 
 pub fn draw(planner: Planner, week: Week, side: Side) -> List<Mark> {
+  claim shows_week(timetable(result), planner, week, side)
+
   layout = Layout(planner, week, side)
   frame = layout.grid.frame
   columns = week.columns(side, planner.range)
   var page = layout.shading(columns, planner.working_hours) + layout.hour_lines()
+  prove every index in 0..4 { layout.under(timetable(page), index) == [] } by {
+    layout.hours_are_apart(timetable(page), index)
+  }
+
   for index, column in columns {
-    date = column.date else continue
-    page.append(layout.day_head(index, date, column.weekday))
-    page.append(layout.day(planner, index, date).marks)
+    invariant every done in 0..index {
+      layout.shows_column(layout.under(timetable(page), done), planner, done, columns[done])
+    }
+
+    invariant every later in index..4 { layout.under(timetable(page), later) == [] }
+    invariant every mark in timetable(page) { layout.has_a_place(mark, columns.size) }
+
+    prove if column.date is some(date) { week.dates(planner.range).has(date) }
+    added = layout.column(planner, index, column)
+    prove every other in 0..4 {
+      layout.under(timetable(page) + timetable(added), other)
+        == layout.under(timetable(page), other) + if other == index { timetable(added) } else { [] }
+    } by {
+      layout.columns_are_apart(timetable(page), timetable(added), index, other)
+    }
+
+    page.append(added)
   }
 
   if side == :left {
@@ -82,7 +103,28 @@ pub fn draw_continued(planner: Planner, week: Week, lines: [Line], side: Side) -
   listing.draw(lines, frame.body(), frame.em, frame.ruling()) + header(frame, planner, week)
 }
 
+fn Layout.column(self, planner: Planner, index: Int, column: Column) -> List<Mark> {
+  proved require 0 <= index < 4
+  proved require if column.date is some(date) {
+    is_covered(agenda(planner.appointments, date), @scale)
+  }
+
+  claim @shows_column(timetable(result), planner, index, column)
+  claim every mark in timetable(result) { is_in(mark, @grid.day(index)) }
+
+  date = column.date else return []
+  @day_head(index, date, column.weekday) + @day(planner, index, date).marks
+}
+
 fn Layout.day(self, planner: Planner, index: Int, date: Date) -> DrawnDay {
+  claim day_column.shows(
+    timetable(result.marks),
+    agenda(planner.appointments, date),
+    @grid.day(index),
+    @scale,
+  )
+  claim every mark in timetable(result.marks) { is_in(mark, @grid.day(index)) }
+
   column = Rect { ..@grid.day(index), top: day_heads_bottom(@grid.frame) }
   day_column.draw(agenda(planner.appointments, date), column, @scale, @grid.frame.em)
 }
