@@ -11,6 +11,13 @@ import ./time_scale { TimeScale }
 // An appointment whose whole name there was no room for. It has no span if it lasts all day.
 pub data Unnamed { span: Span?, title: Text }
 
+pub spec fn Unnamed.is_on(self, agenda: Agenda) -> Bool {
+  match @span {
+    none => agenda.all_day.has(@title)
+    some(span) => agenda.bookings.has(Booking { span, title: @title })
+  }
+}
+
 pub data DrawnDay { marks: List<Mark> = [], unnamed: List<Unnamed> = [] }
 
 // The band for all-day appointments has the same height in every week, so that they don't change
@@ -72,6 +79,7 @@ pub fn draw(agenda: Agenda, column: Rect, scale: TimeScale, em: Int) -> DrawnDay
 
   claim shows(timetable(result.marks), agenda, column, scale)
   claim every mark in timetable(result.marks) { is_box_in(mark, column) }
+  claim every each in result.unnamed { each.is_on(agenda) }
 
   inner = column.grown(-em / 8)
   var day = DrawnDay {}
@@ -79,6 +87,7 @@ pub fn draw(agenda: Agenda, column: Rect, scale: TimeScale, em: Int) -> DrawnDay
   spec above = timetable(day.marks)
   placed = lanes.place(agenda.spans(), scale, inner.left, inner.right)
   for index, box in placed {
+    invariant every each in day.unnamed { each.is_on(agenda) }
     invariant timetable(day.marks).size == above.size + index
     invariant every i in 0..above.size { timetable(day.marks)[i] == above[i] }
     invariant every i in 0..index {
@@ -93,6 +102,7 @@ pub fn draw(agenda: Agenda, column: Rect, scale: TimeScale, em: Int) -> DrawnDay
 
 fn DrawnDay.add_box(edit self, box: Rect, title: Str, span: Span?, em: Int) {
   claim timetable(@marks) == timetable(old @marks) + [:box(boxes.tint(title), box)]
+  claim @unnamed == old @unnamed or @unnamed == old @unnamed + [Unnamed { span, title }]
 
   time = span.map(each => each.times())
   drawn = boxes.draw(box, title, time, em)
@@ -110,10 +120,11 @@ spec fn is_in_band(mark: Mark, title: Str, band: Rect) -> Bool {
 
 // If there are too many, the last row counts those that are left out.
 fn DrawnDay.add_all_day(edit self, titles: [Text], band: Rect, em: Int) {
-  proved require @marks.is_empty() and band.top <= band.bottom
+  proved require self == DrawnDay {} and band.top <= band.bottom
 
   claim timetable(@marks).size == boxed_count(titles.size)
   claim every i, mark in timetable(@marks) { is_in_band(mark, titles[i], band) }
+  claim every each in @unnamed { each.span is none and titles.has(each.title) }
 
   rows = min(titles.size, all_day_rows)
   shown = if titles.size > rows { rows - 1 } else { rows }

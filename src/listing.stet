@@ -13,9 +13,19 @@ pub data Listing { beside_week: List<Line>, further_pages: List<List<Line>> }
 // An appointment is listed once, with all of the days on which it has the same time.
 pub type Entries { weekdays: Map<Unnamed, List<Weekday>> }
 
+pub spec fn Entries.has(self, appointment: Unnamed, weekday: Weekday) -> Bool {
+  @weekdays.get(appointment) is some(weekdays) and weekdays.has(weekday)
+}
+
 pub fn Entries.new() -> Entries { Entries { weekdays: Map() } }
 
 pub fn Entries.add(edit self, appointment: Unnamed, weekday: Weekday) {
+  claim every other: Unnamed {
+    every day: Weekday {
+      @has(other, day) == ((old self).has(other, day) or (other == appointment and day == weekday))
+    }
+  }
+
   _ = @weekdays.get_or_insert(appointment, []).push_unique(weekday)
 }
 

@@ -6,7 +6,7 @@ import ./appointments { Agenda, agenda }
 import ./binder { Side }
 import ./calendar { Column, Week, Weekday, month_name }
 import ./clock { Span }
-import ./day_column { DrawnDay }
+import ./day_column { DrawnDay, Unnamed }
 import ./frame { Frame }
 import ./geometry { Rect }
 import ./grid { Grid }
@@ -84,17 +84,32 @@ pub fn draw(planner: Planner, week: Week, side: Side) -> List<Mark> {
 
 // Lists the week's appointments that aren't named in full in their boxes.
 pub fn list_unnamed(planner: Planner, week: Week) -> Listing {
+  left = Layout(planner, week, :left).grid
+  unnamed_entries(planner, week).lay_out(left.notes(), left.frame.body(), left.frame.em)
+}
+
+fn unnamed_entries(planner: Planner, week: Week) -> Entries {
+  claim has_true_weekdays(result, planner, week)
+
   var entries = Entries()
   for side in Side.all {
+    invariant has_true_weekdays(entries, planner, week)
+
     layout = Layout(planner, week, side)
     for index, column in week.columns(side, planner.range) {
+      invariant has_true_weekdays(entries, planner, week)
+
       date = column.date else continue
-      for each in layout.day(planner, index, date).unnamed { entries.add(each, column.weekday) }
+      prove week.dates(planner.range).has(date)
+      for each in layout.day(planner, index, date).unnamed {
+        invariant has_true_weekdays(entries, planner, week)
+
+        entries.add(each, column.weekday)
+      }
     }
   }
 
-  left = Layout(planner, week, :left).grid
-  entries.lay_out(left.notes(), left.frame.body(), left.frame.em)
+  entries
 }
 
 // Draws one of the further pages of a week's list.
@@ -124,6 +139,8 @@ fn Layout.day(self, planner: Planner, index: Int, date: Date) -> DrawnDay {
     @scale,
   )
   claim every mark in timetable(result.marks) { is_in(mark, @grid.day(index)) }
+
+  claim every each in result.unnamed { each.is_on(agenda(planner.appointments, date)) }
 
   column = Rect { ..@grid.day(index), top: day_heads_bottom(@grid.frame) }
   day_column.draw(agenda(planner.appointments, date), column, @scale, @grid.frame.em)

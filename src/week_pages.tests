@@ -63,6 +63,22 @@ test "all-day appointments go above the hours, and the rest are counted" {
   expect appointment_boxes(page).all(box => box.bottom < labels(page, :hour)[0].y)
 }
 
+test "the list has the true weekdays, whichever day the week starts on" {
+  planner = Planner {
+    ..with_appointments("""
+      every Tuesday | 12:00-12:05 | Ferns
+      every Sunday | 13:00-13:05 | Clock
+      """),
+    first_weekday: each(Weekday.all),
+  }
+
+  week = calendar.week_of(date("2027-03-31"), planner.first_weekday)
+  (ferns, clock) = ("Tue 12:00–12:05 Ferns", "Sun 13:00–13:05 Clock")
+  listed = list_unnamed(planner, week).beside_week.map(line => line.text).join(" ")
+  is_tuesday_first = planner.first_weekday is :monday | :tuesday
+  expect listed == if is_tuesday_first { "{ferns} {clock}" } else { "{clock} {ferns}" }
+}
+
 test "what's too short to be named is listed beside the week, once" {
   planner = with_appointments("""
     every day | 12:00-12:05 | Pills

@@ -70,6 +70,20 @@ spec fn is_in(mark: Mark, column: Rect) -> Bool {
   }
 }
 
+// Says that an appointment is only listed under a weekday if it's on that day of this week.
+spec fn has_true_weekdays(entries: Entries, planner: Planner, week: Week) -> Bool {
+  every appointment: Unnamed {
+    every weekday: Weekday {
+      if entries.has(appointment, weekday) {
+        any date in week.dates(planner.range) {
+          date.weekday() == Int(weekday) + 1
+            and appointment.is_on(agenda(planner.appointments, date))
+        }
+      }
+    }
+  }
+}
+
 proof fn Layout.columns_are_apart(self, before: [Mark], added: [Mark], index: Int, other: Int) {
   require 0 <= index < 4 and 0 <= other < 4
   require every mark in added { is_in(mark, @grid.day(index)) }
