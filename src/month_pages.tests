@@ -18,6 +18,19 @@ test "a month has each of its dates, under its weekday" {
   expect days.sorted() == List.filled_by(month.last_day().day, index => index + 1)
 }
 
+test "a month's rows begin on the week's first day, and read in order across the spread" {
+  first = each(0..7)
+  planner = Planner { ..year_2027, first_weekday: Weekday.all[first] }
+  month = YearMonth { year: 2027, month: each(1..13) }
+  (left, right) = (draw(planner, month, :left), draw(planner, month, :right))
+  expect texts(left + right, :weekday)
+    == List.filled_by(7, n => "{Weekday.all[(first + n) % 7].title}")
+
+  // The sort is stable, so each row's left half stays before its right half.
+  as_read = labels(left + right, :date).sorted_by(label => label.y).map(label => label.text)
+  expect as_read == List.filled_by(month.last_day().day, index => "{index + 1}")
+}
+
 test "a month has from four to six rows" {
   expect [2, 3, 5].map(month => weeks_of(YearMonth { year: 2027, month }, :monday).size)
     == [4, 5, 6]
