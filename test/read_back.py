@@ -7,11 +7,14 @@ import os
 import random
 import subprocess
 import xml.etree.ElementTree as xml
+from collections import defaultdict
 from datetime import date, timedelta
 from fractions import Fraction
 from pathlib import Path
 
 SVG = "{http://www.w3.org/2000/svg}"
+DAY = timedelta(1)
+MIDNIGHT = 24 * 60
 
 
 def rectangle(element):
@@ -38,25 +41,97 @@ class Page:
         edges = sorted(Fraction(line.get("x1")) for line in lines if line.get("x1") == line.get("x2"))
         return list(zip(edges, edges[1:]))
 
+    def rules(self):
+        """The y of each line that runs across all of the days."""
+        columns = self.columns()
+        return sorted(
+            Fraction(line.get("y1"))
+            for line in self.drawing.iter(SVG + "line")
+            if (Fraction(line.get("x1")), Fraction(line.get("x2"))) == (columns[0][0], columns[-1][1])
+        )
 
-def random_appointment(rng, first):
-    """Returns its words, a test of a date, and its start and end in minutes."""
-    weekday, anchor = rng.randrange(7), first + timedelta(rng.randrange(-20, 20))
-    name = calendar.day_name[weekday]
+
+def random_repeat(rng, days):
+    """Returns its words, and a test of a date. It's built around one of the days, so that it tends
+    to fall on some."""
+    near = rng.choice(days)
+    weekday, name = near.weekday(), f"{near:%A}"
+    weekdays = rng.sample(range(7), rng.randint(2, 6))
+    months = sorted({near.month, *rng.sample(range(1, 13), 3)})
+    some_months = " and ".join(calendar.month_abbr[month] for month in months)
+    nth, number = rng.randrange(5), rng.choice([near.day, 1, 29, 30, 31])
+    ordinal = ["first", "second", "third", "fourth", "fifth"][nth]
+    count = rng.randint(2, 11)
 
     def alike(day):
         weeks = calendar.monthcalendar(day.year, day.month)
         return [week[weekday] for week in weeks if week[weekday]]
 
-    words, falls_on = rng.choice([
+    def every(step):
+        return lambda day: day >= near and (day - near).days % step == 0
+
+    return rng.choice([
+        ("every day", lambda day: True),
         (f"every {name}", lambda day: day.weekday() == weekday),
         ("every weekday", lambda day: day.weekday() < 5),
+        (
+            "every " + ", ".join(calendar.day_abbr[each] for each in weekdays),
+            lambda day: day.weekday() in weekdays,
+        ),
+        (f"every {count} days from {near}", every(count)),
+        (f"every {count} weeks from {near}", every(7 * count)),
         (f"last {name} of each month", lambda day: day.day == alike(day)[-1]),
-        (f"second {name} of each month", lambda day: day.day == alike(day)[1]),
-        (f"every 2 weeks from {anchor}", lambda day: day >= anchor and (day - anchor).days % 14 == 0),
-    ])
+        (f"{ordinal} {name} of each month", lambda day: day.day in alike(day)[nth:nth + 1]),
+        (
+            f"{ordinal} {name} of {some_months}",
+            lambda day: day.month in months and day.day in alike(day)[nth:nth + 1],
+        ),
+        (f"day {number} of each month", lambda day: day.day == number),
+        ("last day of each month", lambda day: (day + DAY).day == 1),
+        (f"every {near.day} {near:%B}", lambda day: (day.month, day.day) == (near.month, near.day)),
+    ]), near
+
+
+def random_schedule(rng, days):
+    """Returns its words, and the set of those days that it falls on."""
+    (words, falls_on), near = random_repeat(rng, days)
+    first, last = near - rng.randrange(40) * DAY, near + rng.randrange(40) * DAY
+    dates = {day for day in days if falls_on(day)}
+    if rng.random() < 0.15:
+        words, dates = rng.choice([
+            (f"{near}", {near}),
+            (f"{first} to {last}", {day for day in days if first <= day <= last}),
+        ])
+    else:
+        if " from " not in words and rng.random() < 0.3:
+            words, dates = f"{words} from {first}", {day for day in dates if first <= day}
+        if rng.random() < 0.3:
+            words, dates = f"{words} until {last}", {day for day in dates if day <= last}
+
+    if dates and rng.random() < 0.3:
+        single, start = rng.choices(sorted(dates), k=2)
+        end = start + rng.choice([1, 7]) * DAY
+        words += f" except {single}, {start} to {end}"
+        dates = {day for day in dates if day != single and not start <= day <= end}
+    return words, dates
+
+
+def clock(minute):
+    return f"{minute // 60}:{minute % 60:02}"
+
+
+def random_appointment(rng, days, name):
+    """Returns its line, and a (date, span, name) for each part. All day, the span is None."""
+    words, dates = random_schedule(rng, [days[0] - DAY] + days)
     start = rng.randrange(6 * 60, 20 * 60, rng.choice([1, 30]))
-    return words, falls_on, start, start + rng.choice([1, 15, 30, 60, 200])
+    end, morning = start + rng.choice([1, 15, 30, 60, 200]), rng.randrange(1, start)
+    within_day = f"{clock(start)}-{clock(end)}", [(0, (start, end))]
+    times, spans = rng.choice(6 * [within_day] + 3 * [("all day", [(0, None)])] + [
+        (f"{clock(start)}-{rng.choice(['0:00', '24:00'])}", [(0, (start, MIDNIGHT))]),
+        (f"{clock(start)}-{clock(morning)}", [(0, (start, MIDNIGHT)), (1, (0, morning))]),
+    ])
+    parts = [(day + later * DAY, span, name) for day in dates for later, span in spans]
+    return f"{words} | {times} | {name}", parts
 
 
 def check_holes(page, width, inset, holes):
@@ -69,23 +144,27 @@ def check_holes(page, width, inset, holes):
     assert not left - 4 <= x <= right + 4  # A hole's radius is 3 mm.
 
 
-def check_day(page, column, spans):
+def check_day(page, column, agenda):
     """Reads the boxes in a column against the page's own hour labels."""
     labels = page.labels("hour")
     hours = [int(label.text) for label in labels]
     heights = [Fraction(label.get("y")) - Fraction(label.get("font-size")) / 3 for label in labels]
     per_minute = (heights[1] - heights[0]) / (60 * (hours[1] - hours[0]))
+    scale_start = hours[0] * 60 + round((page.rules()[0] - heights[0]) / per_minute)
     boxes = [box for box in page.boxes() if column[0] <= box[0] and box[2] <= column[1]]
     drawn = [
         (hours[0] * 60 + round((top - heights[0]) / per_minute), (bottom - top) / per_minute)
         for _, top, _, bottom in boxes
     ]
-    assert sorted(drawn) == sorted((start, end - start) for start, end in spans)
+    timed = [(start, start + minutes) for start, minutes in drawn if start >= scale_start]
+    assert sorted(timed) == sorted(span for span, _ in agenda if span)
+    all_day = sum(span is None for span, _ in agenda)
+    assert len(drawn) - len(timed) == (all_day if all_day <= 2 else 1)
     for a, b in itertools.combinations(boxes, 2):
         assert a[2] <= b[0] or b[2] <= a[0] or a[3] <= b[1] or b[3] <= a[1]
 
 
-def check_weeks(pages, days, first_weekday, appointments):
+def check_weeks(pages, days, first_weekday, agendas):
     halves = [page for page in pages if page.labels("hour")]
     remaining = iter(days)
     for left, right in zip(halves[::2], halves[1::2], strict=True):
@@ -106,8 +185,7 @@ def check_weeks(pages, days, first_weekday, appointments):
             assert index == (day.weekday() - first_weekday) % 7
             heading = page.labels("heading")[0].text
             assert f"{day:%b}" in heading and str(day.year) in heading
-            spans = [(start, end) for _, falls_on, start, end in appointments if falls_on(day)]
-            check_day(page, column, spans)
+            check_day(page, column, agendas[day])
 
     assert next(remaining, None) is None
 
@@ -120,17 +198,22 @@ def check_planner(seed):
     holes = sorted(rng.sample(range(4, height - 3), rng.randint(1, 6)))
     first = date(rng.choice([1900, 2027, 2028, 2100]), 1, 1) + timedelta(rng.randrange(365))
     days = [first + timedelta(n) for n in range(rng.choice([1, 9, 70, 366]))]
-    appointments = [random_appointment(rng, first) for _ in range(rng.choice([0, 6, 25]))]
+    opens = rng.choice([0, 450, 480, 541])
     lines = [
         f"dates: {days[0]} to {days[-1]}",
         f"page: {width} x {height} mm",
         f"holes: {', '.join(map(str, holes))} mm",
         f"hole inset: {inset} mm",
         f"week starts: {calendar.day_name[first_weekday]}",
-    ] + [
-        f"{words} | {start // 60}:{start % 60:02}-{end // 60}:{end % 60:02} | Meeting <{start}> & tea"
-        for words, _, start, end in appointments
+        f"hours: {clock(opens)}-{clock(opens + rng.choice([45, 510, 600, 899]))}",
     ]
+    agendas = defaultdict(list)
+    for number in range(rng.choice([0, 6, 25])):
+        line, parts = random_appointment(rng, days, f"Meeting <{number}> & tea")
+        lines.append(line)
+        for day, span, name in parts:
+            agendas[day].append((span, name))
+
     Path("planner.txt").write_text("\n".join(lines))
     subprocess.run([os.environ["PROGRAM"], "planner.txt", "--out", "pages"], check=True)
 
@@ -139,7 +222,7 @@ def check_planner(seed):
     assert len(pages) % 2 == 0
     for page in pages:
         check_holes(page, width, inset, holes)
-    check_weeks(pages, days, first_weekday, appointments)
+    check_weeks(pages, days, first_weekday, agendas)
 
 
 for seed in range(30):
