@@ -5,16 +5,19 @@ import calendar
 import itertools
 import os
 import random
+import re
 import subprocess
 import xml.etree.ElementTree as xml
-from collections import defaultdict
+from collections import Counter, defaultdict
 from datetime import date, timedelta
 from fractions import Fraction
+from functools import cache
 from pathlib import Path
 
 SVG = "{http://www.w3.org/2000/svg}"
 DAY = timedelta(1)
 MIDNIGHT = 24 * 60
+NAMES = ["A{}", "Gym", "Meeting <{}> & tea", "Überraschungsparty{} 会議", "Call {} | " + "and then " * 9 + "go"]
 
 
 def rectangle(element):
@@ -22,25 +25,49 @@ def rectangle(element):
     return x, y, x + width, y + height
 
 
+def has(area, x, y):
+    return area[0] < x < area[2] and area[1] < y < area[3]
+
+
 class Page:
     def __init__(self, path):
         self.root = xml.parse(path).getroot()
         self.number = int(path.stem.removeprefix("page-"))
         self.drawing = self.root.find(SVG + "g")
+        self.height = Fraction(self.root.get("height").removesuffix("mm"))
+        self.placed = [
+            (text.get("class"), text.text, Fraction(text.get("x")), Fraction(text.get("y")))
+            for text in self.drawing.iter(SVG + "text")
+        ]
+        self.rects = [(box.get("class"), rectangle(box)) for box in self.drawing.iter(SVG + "rect")]
 
     def labels(self, role):
         return [text for text in self.drawing.iter(SVG + "text") if text.get("class") == role]
 
-    def boxes(self):
-        drawn = self.drawing.iter(SVG + "rect")
-        return [rectangle(box) for box in drawn if box.get("class") != "shade"]
+    def texts(self, role, area):
+        return [text for each, text, x, y in self.placed if each == role and has(area, x, y)]
 
+    def boxes(self, area):
+        return [
+            box
+            for paint, box in self.rects
+            if paint != "shade" and has(area, *box[:2]) and has(area, *box[2:])
+        ]
+
+    def is_list(self):
+        return self.labels("listed") and not self.labels("hour")
+
+    def body_top(self):
+        return Fraction(self.labels("heading")[0].get("y"))
+
+    @cache
     def columns(self):
         """The x of the left and the right of each day's column."""
         lines = self.drawing.iter(SVG + "line")
         edges = sorted(Fraction(line.get("x1")) for line in lines if line.get("x1") == line.get("x2"))
         return list(zip(edges, edges[1:]))
 
+    @cache
     def rules(self):
         """The y of each line that runs across all of the days."""
         columns = self.columns()
@@ -144,24 +171,73 @@ def check_holes(page, width, inset, holes):
     assert not left - 4 <= x <= right + 4  # A hole's radius is 3 mm.
 
 
-def check_day(page, column, agenda):
-    """Reads the boxes in a column against the page's own hour labels."""
+def times(span):
+    return f"{clock(span[0])}–{clock(span[1])}" if span else "all day"
+
+
+def squeezed(text):
+    """A list may break a line inside a word, so it's read without its spaces."""
+    return text.replace(" ", "")
+
+
+def is_start_of(shown, text):
+    return shown == text or shown.endswith("…") and text.startswith(shown[:-1])
+
+
+def read_boxes(page, area):
+    """Returns the span of each box in a column, by the page's own hour labels, and its name."""
     labels = page.labels("hour")
     hours = [int(label.text) for label in labels]
     heights = [Fraction(label.get("y")) - Fraction(label.get("font-size")) / 3 for label in labels]
     per_minute = (heights[1] - heights[0]) / (60 * (hours[1] - hours[0]))
-    scale_start = hours[0] * 60 + round((page.rules()[0] - heights[0]) / per_minute)
-    boxes = [box for box in page.boxes() if column[0] <= box[0] and box[2] <= column[1]]
-    drawn = [
-        (hours[0] * 60 + round((top - heights[0]) / per_minute), (bottom - top) / per_minute)
-        for _, top, _, bottom in boxes
-    ]
-    timed = [(start, start + minutes) for start, minutes in drawn if start >= scale_start]
-    assert sorted(timed) == sorted(span for span, _ in agenda if span)
-    all_day = sum(span is None for span, _ in agenda)
-    assert len(drawn) - len(timed) == (all_day if all_day <= 2 else 1)
+    boxes, rules = page.boxes(area), page.rules()
     for a, b in itertools.combinations(boxes, 2):
         assert a[2] <= b[0] or b[2] <= a[0] or a[3] <= b[1] or b[3] <= a[1]
+
+    for box in boxes:
+        _, top, _, bottom = box
+        start = hours[0] * 60 + round((top - heights[0]) / per_minute)
+        span = None if bottom < rules[0] else (start, start + (bottom - top) / per_minute)
+        assert span is None or rules[0] <= top < bottom <= rules[-1]
+        assert page.texts("time", box) in ([], [times(span and tuple(map(int, span)))])
+        yield span, " ".join(page.texts("appointment", box))
+
+
+def read_list(left, later_pages):
+    """Returns what's listed for each weekday, beside a week and on the pages after it."""
+    further = list(itertools.takewhile(Page.is_list, later_pages))
+    notes = (0, 0, left.columns()[0][0], left.height)
+    assert ("Moreoverleaf" in squeezed("".join(left.texts("caption", notes)))) == bool(further)
+
+    lines = [(role, text) for role, text, x, _ in left.placed if x < notes[2]]
+    lines += [(role, text) for page in further for role, text, _, _ in page.placed]
+    lines = [line for line in lines if line[0] in ("time", "listed")]
+    runs = itertools.groupby(lines, key=lambda line: line[0])
+    texts = [squeezed("".join(text for _, text in run)) for _, run in runs]
+    listed = defaultdict(set)
+    for when, name in zip(texts[::2], texts[1::2], strict=True):
+        weekdays, time = re.fullmatch(r"(Daily|(?:[A-Z]..)+)(.*)", when).groups()
+        for weekday in calendar.day_abbr if weekdays == "Daily" else re.findall("...", weekdays):
+            listed[weekday].add((time, name))
+    return listed
+
+
+def check_day(page, area, agenda, listed):
+    """Each appointment has a box, and its whole name is there or in the list. No other has either."""
+    drawn = list(read_boxes(page, area))
+    all_day = sum(span is None for span, _ in agenda)
+    boxed = all_day if all_day <= 2 else 1
+    assert Counter(span for span, _ in drawn) == Counter(
+        [span for span, _ in agenda if span] + boxed * [None]
+    )
+    assert page.texts("caption", area) == ([f"+{all_day - boxed}"] if boxed < all_day else [])
+
+    whole = Counter((span, name) for span, name in drawn if name and not name.endswith("…"))
+    unnamed = Counter(agenda) - whole
+    assert whole + unnamed == Counter(agenda)
+    assert listed == {(squeezed(times(span)), squeezed(name)) for span, name in unnamed}
+    for span, shown in drawn:
+        assert not shown or any(is_start_of(shown, name) for at, name in agenda if at == span)
 
 
 def check_weeks(pages, days, first_weekday, agendas):
@@ -169,15 +245,14 @@ def check_weeks(pages, days, first_weekday, agendas):
     remaining = iter(days)
     for left, right in zip(halves[::2], halves[1::2], strict=True):
         assert left.number % 2 == 0 and right.number == left.number + 1
+        listed = read_list(left, pages[right.number:])
         columns = [(page, column) for page in (left, right) for column in page.columns()]
         assert len(columns) == 7
         for index, (page, column) in enumerate(columns):
-            head = [
-                label.text
-                for label in page.labels("date") + page.labels("weekday")
-                if column[0] < Fraction(label.get("x")) < column[1]
-            ]
+            area = (column[0], page.body_top(), column[1], page.height)
+            head = page.texts("date", area) + page.texts("weekday", area)
             if not head:
+                assert not page.boxes(area)
                 continue
 
             day = next(remaining)
@@ -185,7 +260,9 @@ def check_weeks(pages, days, first_weekday, agendas):
             assert index == (day.weekday() - first_weekday) % 7
             heading = page.labels("heading")[0].text
             assert f"{day:%b}" in heading and str(day.year) in heading
-            check_day(page, column, agendas[day])
+            check_day(page, area, agendas[day], listed.pop(f"{day:%a}", set()))
+
+        assert not listed
 
     assert next(remaining, None) is None
 
@@ -209,7 +286,7 @@ def check_planner(seed):
     ]
     agendas = defaultdict(list)
     for number in range(rng.choice([0, 6, 25])):
-        line, parts = random_appointment(rng, days, f"Meeting <{number}> & tea")
+        line, parts = random_appointment(rng, days, rng.choice(NAMES).format(number))
         lines.append(line)
         for day, span, name in parts:
             agendas[day].append((span, name))
