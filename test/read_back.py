@@ -267,6 +267,44 @@ def check_weeks(pages, days, first_weekday, agendas):
     assert next(remaining, None) is None
 
 
+def check_summary(page, cell, agenda):
+    """All-day appointments come first, then the rest by time. Those that don't fit are counted."""
+    timed = sorted((each for each in agenda if each[0]), key=lambda each: (each[0][0], -each[0][1]))
+    expected = [name for span, name in agenda if not span]
+    expected += [f"{clock(span[0])} {name}" for span, name in timed]
+    shown = page.texts("appointment", cell)
+    assert len(shown) == len(page.boxes(cell)) <= len(expected)
+    assert all(map(is_start_of, shown, expected)), (shown, expected)
+    left_out = len(expected) - len(shown)
+    assert page.texts("caption", cell) == ([f"+{left_out}"] if left_out else [])
+
+
+def check_months(pages, days, first_weekday, agendas):
+    halves = [page for page in pages if page.labels("weekday") and not page.labels("hour")]
+    months = sorted({(day.year, day.month) for day in days})
+    for (year, month), left, right in zip(months, halves[::2], halves[1::2], strict=True):
+        assert left.number % 2 == 0 and right.number == left.number + 1
+        weeks = calendar.Calendar(first_weekday).monthdatescalendar(year, month)
+        dated = {day for day in days if (day.year, day.month) == (year, month)}
+
+        # The weeks before this spread are those that end before the month's first date.
+        start = days[0] - (days[0].weekday() - first_weekday) % 7 * DAY
+        earlier = [page for page in pages[:left.number] if page.labels("hour")]
+        assert len(earlier) == (min(dated) - start).days // 7 * 2
+
+        columns = [(page, column) for page in (left, right) for column in page.columns()]
+        for (page, (x1, x2)), down in zip(columns, zip(*weeks), strict=True):
+            assert page.labels("heading")[0].text == f"{calendar.month_name[month]} {year}"
+            edges = [y for y in page.rules() if y > Fraction(page.labels("weekday")[0].get("y"))]
+            head = page.texts("weekday", (x1, 0, x2, edges[0]))
+            assert head in ([f"{down[0]:%A}"], [f"{down[0]:%a}"]), (down[0], head)
+            for day, y1, y2 in zip(down, edges[:-1], edges[1:], strict=True):
+                cell = (x1, y1, x2, y2)
+                assert page.texts("date", cell) == ([str(day.day)] if day in dated else [])
+                assert (("shade", cell) in page.rects) == (day not in dated)
+                check_summary(page, cell, agendas[day] if day in dated else [])
+
+
 def check_planner(seed):
     print("seed", seed)
     rng = random.Random(seed)
@@ -300,7 +338,8 @@ def check_planner(seed):
     for page in pages:
         check_holes(page, width, inset, holes)
     check_weeks(pages, days, first_weekday, agendas)
+    check_months(pages, days, first_weekday, agendas)
 
 
-for seed in range(30):
+for seed in range(50):
     check_planner(seed)
