@@ -43,6 +43,14 @@ spec fn has_every_page(names: [Text], entries: [io.Entry]) -> Bool {
   }
 }
 
+fn check_seal(folder: Path, name: Str) {
+  contents = io.read(page_path(folder, name))
+  if not seal.is_intact(name, contents) {
+    is_a_page = contents.contains(svg.signature)
+    fail ForeignFile { name, objection: if is_a_page { :broken_seal } else { :not_a_page } }
+  }
+}
+
 // Returns the names of the pages that are in the folder already.
 fn earlier_pages(folder: Path) -> List<Text> {
   claim if succeeds {
@@ -62,12 +70,7 @@ fn earlier_pages(folder: Path) -> List<Text> {
     if not is_page_name(name) { continue }
     if entry.stat.kind != :file { fail ForeignFile { name, objection: :not_a_page } }
 
-    contents = io.read(page_path(folder, name))
-    if not seal.is_intact(name, contents) {
-      is_a_page = contents.contains(svg.signature)
-      fail ForeignFile { name, objection: if is_a_page { :broken_seal } else { :not_a_page } }
-    }
-
+    check_seal(folder, name)
     names.push(name)
   }
 
@@ -102,6 +105,7 @@ pub fn save(folder: Path, count: Size, page: fn(Size) -> Text) {
   for at, name in earlier {
     invariant were_removed(folder, earlier[..at])
 
+    check_seal(folder, name)  // An editor doesn't wait for the lock, and may have saved since.
     io.remove(page_path(folder, name))
   }
 

@@ -126,6 +126,30 @@ test "a file of mine that appears during a run is never replaced" with scenarios
   })
 }
 
+test "a page that I change while the ones before it are being removed is kept" with scenarios {
+  with_tool(() => {
+    expect run_command("june.txt -o pages").exit_code == 0
+    operation = each(1..=150)
+    (run, changed) = sim.pause_at_file_operation(
+      operation,
+      1m,
+      () => run_command("week.txt -o pages"),
+      _ => {
+        is_in_time = read_file("pages/page-007.svg") is not none
+        if is_in_time { write_file("pages/page-008.svg", "mine") }
+        is_in_time
+      },
+    )
+
+    if operation == 150 { expect changed is none }  // So no operation was left out.
+    if changed == true {
+      expect run.exit_code == 3 and saved("pages/page-008.svg") == "mine"
+    } else {
+      expect run.exit_code == 0
+    }
+  })
+}
+
 test "two runs at once leave one whole planner" with scenarios {
   with_tool(() => check_concurrent("week.txt -o pages", "june.txt -o pages"))
 }
@@ -133,6 +157,7 @@ test "two runs at once leave one whole planner" with scenarios {
 test "whatever fails, two planners are never mixed, and another run mends it" with scenarios {
   with_tool(() => {
     expect run_command("june.txt -o pages").exit_code == 0
+    write_file("pages/cover.svg", "mine")
     simulate(() => { _ = run_command("week.txt -o pages") })
     left = List.filled_by(8, index => read_file("pages/page-00{index + 1}.svg") else "").join("")
     expect not (left.contains("June") and left.contains("January"))
@@ -140,6 +165,7 @@ test "whatever fails, two planners are never mixed, and another run mends it" wi
     expect run_command("week.txt -o pages").exit_code == 0
     expect saved("pages/page-005.svg").contains("January")
       and read_file("pages/page-007.svg") is none
+    expect saved("pages/cover.svg") == "mine"
   })
 }
 
