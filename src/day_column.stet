@@ -87,9 +87,9 @@ pub fn draw(agenda: Agenda, column: Rect, scale: TimeScale, em: Int) -> DrawnDay
   spec above = timetable(day.marks)
   placed = lanes.place(agenda.spans(), scale, inner.left, inner.right)
   for index, box in placed {
-    invariant every each in day.unnamed { each.is_on(agenda) }
-    invariant timetable(day.marks).size == above.size + index
+    // The all-day boxes stay as they are, and each booking so far has its box after them.
     invariant every i in 0..above.size { timetable(day.marks)[i] == above[i] }
+    invariant timetable(day.marks).size == above.size + index
     invariant every i in 0..index {
       timetable(day.marks)[above.size + i] == :box(boxes.tint(agenda.bookings[i].title), placed[i])
     }
@@ -129,8 +129,9 @@ fn DrawnDay.add_all_day(edit self, titles: [Text], band: Rect, em: Int) {
   rows = min(titles.size, all_day_rows)
   shown = if titles.size > rows { rows - 1 } else { rows }
   for row in 0..shown {
-    invariant timetable(@marks).size == row
+    // Each row so far has its title's box.
     invariant every i, mark in timetable(@marks) { is_in_band(mark, titles[i], band) }
+    invariant timetable(@marks).size == row
 
     top = band.top + band.height() * row / rows
     @add_box(Rect { ..band, top, bottom: top + band.height() / rows }, titles[row], none, em)

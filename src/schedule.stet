@@ -100,7 +100,6 @@ proof fn counts_weeks(date: Date, days: Int) {
 
   claim count_in_month(weekday_of(date), date, days) == (days + 6 - (date.day - 1) % 7) / 7
 
-  weekdays_recur(date)
   if days > 0 { counts_weeks(date, days - 1) }
 }
 

@@ -97,15 +97,9 @@ fn unnamed_entries(planner: Planner, week: Week) -> Entries {
 
     layout = Layout(planner, week, side)
     for index, column in week.columns(side, planner.range) {
-      invariant has_true_weekdays(entries, planner, week)
-
       date = column.date else continue
       prove week.dates(planner.range).has(date)
-      for each in layout.day(planner, index, date).unnamed {
-        invariant has_true_weekdays(entries, planner, week)
-
-        entries.add(each, column.weekday)
-      }
+      for each in layout.day(planner, index, date).unnamed { entries.add(each, column.weekday) }
     }
   }
 

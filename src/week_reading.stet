@@ -104,6 +104,4 @@ proof fn Layout.hours_are_apart(self, hours: [Mark], index: Int) {
   require every mark in hours { @is_true_hour(mark) }
 
   claim @under(hours, index) == []
-
-  filter_none(hours, mark => is_in(mark, @grid.day(index)))
 }
