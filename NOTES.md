@@ -6,6 +6,8 @@
   hours of such a week are shorter on paper than those of the other weeks.
 - **Are binders with rings along the top meant by "any binder"?** They aren't supported. The spec's
   facing halves and mirrored margins are read as left and right pages, of any width and height.
+- **Should a run replace pages from before there were seals?** It doesn't. They can't be told from
+  pages that I've written on, so rule 7 wins, and I have to move or remove them by hand, once.
 
 ## Rules that must always hold
 1. Every date in my range is on the weekly pages exactly once, under its correct weekday.
@@ -39,5 +41,6 @@
 - A run removes the earlier pages before it saves its own, so one that's cut short leaves pages
   missing. It changes nothing if a file that it didn't write is named like a page, in any case of
   letters. That includes a link, and a page that I've changed, or copied or renamed to another number.
-- A page ends with a seal: a comment with its file's name and a digest. Pages from before there were
-  seals can't be told from changed ones, so they have to be moved or removed by hand, once.
+- If such a file turns up during a run, the run stops when it comes to that name, and keeps the file.
+- A page's seal is a comment with its file's name and a digest. So an unchanged page that I copy from
+  another planner, under the same name, is replaced like any earlier page.

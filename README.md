@@ -11,6 +11,10 @@ This saves `page-001.svg` and the rest, in place of any pages from an earlier ru
 actual size on both sides, turning over on the bound edge. Page 1 is a right page. A faint outline
 shows where to cut, and circles show where to punch.
 
+Each page ends with a seal, so that a later run can tell it from a file of yours. If you've changed a
+page, or copied it to another page's name, the run stops and asks you to move it. It does the same
+for pages from a version that had no seals.
+
 The exit code is 1 for a mistake in the planner file, 2 for a wrong command line or a file that can't
 be read, and 3 if the pages can't be saved.
 
@@ -63,23 +67,50 @@ its name, the name is listed beside the week, and on further pages if need be.
 
 ## How sure it is
 
-**Proved,** about the layout:
-- Each date in the range has exactly one column in the weekly pages, and that column has the date's
-  weekday. No other date has one.
+**Proved,** about the dates and appointments, once the planner file has been read:
+- A repeat falls on the dates that it asks for and no others, within its `from`, `until` and `except`.
+  The last Friday of a month is a Friday with no later one in that month, and every month has exactly
+  one. A second Tuesday is the second by counting.
+- A date's agenda has each appointment that falls on it, the morning of each that began the night
+  before, and nothing else. An overnight appointment's two parts add up to its length.
+
+**Proved,** about the pages. These proofs stop at a page's list of boxes, lines and labels, just
+before it's written as SVG.
+- Each date in the range has exactly one column in the weekly pages, and no other date has one. Each
+  week starts on the day that you chose, and its weekdays run in order.
+- That column is headed by the date's number and its true weekday. It has a box for each of that
+  date's timed appointments, and for its all-day ones, or for just the first if there are over two.
+  A weekly page has no other dates or appointment boxes.
+- A timed box starts at its time on the page's scale, and its height is its minutes times the scale.
+  The scale takes in all of the page's boxes and ends within the writing area, and each hour that's
+  labeled is at its true height. Appointments that overlap lie side by side.
+- An appointment is only entered in a week's list under a weekday that it's on in that week. Wording
+  the entries and dividing them among pages is only tested.
 - The two halves of a week or a month are on an even page and the next one, so they face each other.
   The number of pages is even.
-- The boxes of a day's timed appointments lie side by side if they overlap, and none hides another.
-  Each starts at its time on the scale, and its height is its minutes times the scale.
 - A page's writing area is at least 2 mm from every hole, and the left and right ones mirror each
   other.
 
+**Proved,** about saving:
+- A file is only removed after it has been read, and has passed the check of its seal. Every page
+  that's sealed passes that check. No file is ever saved over.
+- Nothing is removed until every file that's named like a page has passed, and nothing is saved until
+  all of those are gone.
+
+The seal is checked again just before each removal, but an editor that saves between that check and
+the removal would still lose its change.
+
 **Only tested:**
-- That the SVG files show that layout: the printed dates, weekdays, hours and boxes, and that
-  everything is clipped to the writing area and fits in it. test/read_back.py measures saved pages
-  against Python's calendar.
-- Reading the planner file, and finding the dates that a repeat falls on.
-- That every name is printed in full in its week, and what the month spreads show.
-- That saving leaves other people's files alone and never mixes two planners, even if it's cut short
-  or two runs share a folder.
+- Reading the planner file, from its words to a repeat.
+- That every name is printed in full, in its own box or in the week's list, under the right days.
+- What the month spreads show, that each month has one, and where it comes.
+- The headings, the ruled lines, the spelling of the weekdays, and that the hours are labeled at all.
+- That the SVG files show the layout, under the right page numbers, and that everything is clipped to
+  the writing area and fits in it.
+- That a change or a new name breaks a seal, which names count as a page's, and that links are spared.
+- That saving never mixes two planners, even if it's cut short or two runs share a folder.
+
+test/read_back.py makes random planners, with every kind of repeat and any first weekday. It reads the
+dates, boxes, names, lists and months from the saved files, and compares them with Python's calendar.
 
 Text is measured as Helvetica, Arial or Liberation Sans. Beyond ASCII its width is an estimate.
