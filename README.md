@@ -104,7 +104,8 @@ the removal would still lose its change.
 - Reading the planner file, from its words to a repeat.
 - That every name is printed in full, in its own box or in the week's list, under the right days.
 - What the month spreads show, that each month has one, and where it comes.
-- The headings, the ruled lines, the spelling of the weekdays, and that the hours are labeled at all.
+- Where the columns lie and how they are ruled, the headings, the spelling of the weekdays, and that
+  the hours are labeled at all.
 - That the SVG files show the layout, under the right page numbers, and that everything is clipped to
   the writing area and fits in it.
 - That a change or a new name breaks a seal, which names count as a page's, and that links are spared.
