@@ -35,3 +35,11 @@ test "the text stays in the box, and is whole if it's said to be" (width: u8, he
   expect strays(drawn.marks, box) == []
   expect drawn.is_named == (texts(drawn.marks, :appointment).join(" ") == title)
 }
+
+// A browser draws this name 19 mm wide at the full size, and a day of a Personal page has less.
+test "a name with emoji isn't put on a line that's too short for it" {
+  box = Rect { left: 0, top: 0, right: 18_000, bottom: 6000 }
+  drawn = draw(box, "1️⃣2️⃣ Dose 10 or 25", none, 2100)
+  expect drawn.is_named
+  expect texts(drawn.marks, :appointment) == ["1️⃣2️⃣ Dose 10 or", "25"]
+}
