@@ -12,32 +12,57 @@ const ascii_widths: [Int; 95] = [
   556, 556, 333, 500, 278, 556, 500, 722, 500, 500, 500, 334, 260, 334, 584,
 ]
 
-// Beyond ASCII this is an estimate, which errs on the wide side for most characters.
+// No character is taken to be wider. It has room for an ideograph too.
+const emoji_width = 1250
+
+// These need more than the estimates for the rest of their kind.
+const wide_small_letters = "æǽœŵẁẃẅψωώфшщыюљњ"
+const wider_than_an_em = "ЉЊЮ₧"
+
+// Beyond ASCII this is an estimate, which errs on the wide side for emoji and for those fonts.
 fn char_width(c: Char) -> Int {
-  claim 0 <= result <= 1250
+  claim 0 <= result <= emoji_width
 
   if c is ' '..='~' { return ascii_widths[Int(c) - Int(' ')] }
   if c == '–' { return 556 }
+  if unicode.category(c) == :control { return emoji_width }  // A sign is drawn in its place.
 
-  match unicode.char_width(c) {
-    0 => 0
-    1 => if unicode.is_lower(c) { 700 } else { 1000 }
-    else => 1250
+  columns = unicode.char_width(c)
+  if columns == 0 { return 0 }
+
+  is_past_the_alphabets = c >= '\u{2100}'
+  if columns == 2 or is_past_the_alphabets or wider_than_an_em.chars.any(wide => wide == c) {
+    return emoji_width
+  }
+
+  if unicode.is_lower(c) and not wide_small_letters.chars.any(wide => wide == c) {
+    700
+  } else {
+    1000
   }
 }
+
+// Reports whether this turns the character before it into an emoji, as in ❤️ and 1️⃣.
+fn makes_an_emoji(c: Char) -> Bool { c is '\u{fe0f}' | '\u{20e3}' }
 
 // Returns the width of a line in a font of this size.
 pub fn width(text: Str, size: Int) -> Int {
   claim if size >= 0 { 0 <= result and 4 * result < 5 * text.size * size + 4 }
 
-  var thousandths = 0
+  var before_last = 0, last = 0
   for c in text.chars {
-    invariant 0 <= thousandths <= 1250 * (text.size - _rest.size)
+    invariant 0 <= before_last and 0 <= last
+    invariant before_last + last <= emoji_width * (text.size - _rest.size)
 
-    thousandths += char_width(c)
+    if makes_an_emoji(c) {
+      last = emoji_width
+    } else {
+      before_last += last
+      last = char_width(c)
+    }
   }
 
-  (thousandths * size).ceil_div(1000)
+  ((before_last + last) * size).ceil_div(1000)
 }
 
 // Returns the distance from one line of text to the next.
