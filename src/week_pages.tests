@@ -91,3 +91,9 @@ test "what's too short to be named is listed beside the week, once" {
   expect listed.further_pages == []
   expect texts(draw(planner, week_with("2027-03-31"), :left), :listed) == ["Pills", "Ferns"]
 }
+
+test "on the narrowest page, the list breaks a time after its dash" {
+  planner = Planner { ..with_appointments("every Wed | 12:30-12:35 | Tea"), binder: binders[0] }
+  expect list_unnamed(planner, week_with("2027-03-31")).beside_week.map(line => line.text)
+    == ["Wed", "12:30–", "12:35", "Tea"]
+}
