@@ -1,6 +1,7 @@
 // Lists the appointments whose boxes are too small for their names. The list begins in a week's
 // column for notes, and goes on to pages of its own if it has to.
 import ./calendar { Weekday }
+import ./clock { Span }
 import ./day_column { Unnamed }
 import ./geometry { Rect }
 import ./lettering
@@ -37,6 +38,16 @@ fn wrapped(role: Role, text: Str, area: Rect, em: Int) -> List<Line> {
   lettering.wrap(text, text_size(em), area.width()).map(line => Line { role, text: line })
 }
 
+// If the two times need more than a line, a space after the dash lets them break there.
+fn times(span: Span, area: Rect, em: Int) -> Text {
+  text = span.times()
+  if lettering.words_fit(text, text_size(em), area.width()) {
+    text
+  } else {
+    text.replace("–", "– ")
+  }
+}
+
 // Returns each entry's lines, wrapped for this area.
 fn Entries.paragraphs(self, area: Rect, em: Int) -> List<List<Line>> {
   @weekdays.map((appointment, weekdays) => {
@@ -46,7 +57,7 @@ fn Entries.paragraphs(self, area: Rect, em: Int) -> List<List<Line>> {
       weekdays.map(day => day.short_title()).join(" ")
     }
 
-    time = if appointment.span is some(span) { span.times() } else { "all day" }
+    time = if appointment.span is some(span) { times(span, area, em) } else { "all day" }
     wrapped(:time, "{days} {time}", area, em) + wrapped(:listed, appointment.title, area, em)
   })
 }
