@@ -171,6 +171,19 @@ def check_holes(page, width, inset, holes):
     assert not left - 4 <= x <= right + 4  # A hole's radius is 3 mm.
 
 
+def check_nothing_is_hidden(page):
+    """Boxes and shading are opaque, so neither may be drawn over a text or an appointment."""
+    drawn = []
+    for element in page.drawing:
+        if element.tag == SVG + "text":
+            drawn.append((float(element.get("x")), float(element.get("y"))))
+        elif element.tag == SVG + "rect":
+            area = tuple(map(float, rectangle(element)))
+            assert not any(has(area, *point) for point in drawn)
+            if element.get("class") != "shade":
+                drawn.append(((area[0] + area[2]) / 2, (area[1] + area[3]) / 2))
+
+
 def times(span):
     return f"{clock(span[0])}–{clock(span[1])}" if span else "all day"
 
@@ -337,6 +350,7 @@ def check_planner(seed):
     assert len(pages) % 2 == 0
     for page in pages:
         check_holes(page, width, inset, holes)
+        check_nothing_is_hidden(page)
     check_weeks(pages, days, first_weekday, agendas)
     check_months(pages, days, first_weekday, agendas)
 
