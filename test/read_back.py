@@ -3,6 +3,7 @@
 would. The expected dates come from Python's calendar, and nothing here shares the program's code."""
 import calendar
 import itertools
+import math
 import os
 import random
 import re
@@ -253,17 +254,42 @@ def check_day(page, area, agenda, listed):
         assert not shown or any(is_start_of(shown, name) for at, name in agenda if at == span)
 
 
-def check_weeks(pages, days, first_weekday, agendas):
+def check_hours(page, working_hours, spans):
+    """The whole hours that the week needs fill the page, and just those off work are shaded."""
+    first = min(start for start, _ in [working_hours, *spans]) // 60 * 60
+    last = math.ceil(max(end for _, end in [working_hours, *spans]) / 60) * 60
+    top, bottom = page.rules()[0], page.rules()[-1]
+    [number] = page.labels("page_number")
+    assert 0 < Fraction(number.get("y")) - bottom < 3 * Fraction(number.get("font-size"))
+
+    opens, closes = (top + (bottom - top) * (minute - first) / (last - first) for minute in working_hours)
+    left, right = page.columns()[0][0], page.columns()[-1][1]
+    shaded = [area for paint, area in page.rects if paint == "shade" and area[1] >= top]
+    assert shaded == [(left, a, right, b) for a, b in [(top, opens), (closes, bottom)] if a < b]
+
+
+def check_weeks(pages, days, first_weekday, working_hours, agendas):
     halves = [page for page in pages if page.labels("hour")]
     remaining = iter(days)
-    for left, right in zip(halves[::2], halves[1::2], strict=True):
+    start = days[0] - (days[0].weekday() - first_weekday) % 7 * DAY
+    for count, (left, right) in enumerate(zip(halves[::2], halves[1::2], strict=True)):
         assert left.number % 2 == 0 and right.number == left.number + 1
+        week = [start + (7 * count + n) * DAY for n in range(7)]
+        [thursday] = (day for day in week if day.weekday() == calendar.THURSDAY)
+        spans = [span for day in week if day in days for span, _ in agendas[day] if span]
+        assert left.rules() == right.rules()
+        for page in (left, right):
+            assert page.labels("caption")[-1].text == f"Week {thursday.isocalendar().week}"
+            check_hours(page, working_hours, spans)
+
         listed = read_list(left, pages[right.number:])
         columns = [(page, column) for page in (left, right) for column in page.columns()]
         assert len(columns) == 7
         for index, (page, column) in enumerate(columns):
             area = (column[0], page.body_top(), column[1], page.height)
             head = page.texts("date", area) + page.texts("weekday", area)
+            is_shaded = any(paint == "shade" and box[::2] == column for paint, box in page.rects)
+            assert is_shaded == (not head)
             if not head:
                 assert not page.boxes(area)
                 continue
@@ -327,13 +353,14 @@ def check_planner(seed):
     first = date(rng.choice([1900, 2027, 2028, 2100]), 1, 1) + timedelta(rng.randrange(365))
     days = [first + timedelta(n) for n in range(rng.choice([1, 9, 70, 366]))]
     opens = rng.choice([0, 450, 480, 541])
+    closes = opens + rng.choice([45, 510, 600, 899])
     lines = [
         f"dates: {days[0]} to {days[-1]}",
         f"page: {width} x {height} mm",
         f"holes: {', '.join(map(str, holes))} mm",
         f"hole inset: {inset} mm",
         f"week starts: {calendar.day_name[first_weekday]}",
-        f"hours: {clock(opens)}-{clock(opens + rng.choice([45, 510, 600, 899]))}",
+        f"hours: {clock(opens)}-{clock(closes)}",
     ]
     agendas = defaultdict(list)
     for number in range(rng.choice([0, 6, 25])):
@@ -351,7 +378,7 @@ def check_planner(seed):
     for page in pages:
         check_holes(page, width, inset, holes)
         check_nothing_is_hidden(page)
-    check_weeks(pages, days, first_weekday, agendas)
+    check_weeks(pages, days, first_weekday, (opens, closes), agendas)
     check_months(pages, days, first_weekday, agendas)
 
 
