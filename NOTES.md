@@ -8,6 +8,18 @@
   facing halves and mirrored margins are read as left and right pages, of any width and height.
 - **Should a run replace pages from before there were seals?** It doesn't. They can't be told from
   pages that I've written on, so rule 7 wins, and I have to move or remove them by hand, once.
+- **Should `12:30-1:30` get a warning?** It doesn't. On the 24-hour clock it ends the next morning,
+  so a lunch that I wrote that way is drawn 13 hours long. A warning for an overnight appointment
+  that starts before 13:00 would catch it, and would also nag about a real one.
+- **Should holes that overlap be refused?** They aren't, as two circles may stand for a slot. So with
+  decimal commas, `holes: 22,5, 41,5 mm` marks holes at 22, 5, 41 and 5 mm, with no warning.
+- **Must rule 7 hold for an editor that saves in the instant before a page is removed?** It doesn't.
+  Moving each page aside before checking it would all but close that gap, but a run that's cut short
+  could then leave my changed page under another name.
+- **Should a run replace the unchanged pages of a different planner?** It does, so making 2028 in the
+  folder for 2027 removes 2027. They can be made again, if I still have their planner file.
+- **Do names have to read from right to left too?** Every line is laid out from the left. Hebrew and
+  Arabic words read correctly, but Latin words and closing punctuation among them are out of order.
 
 ## Rules that must always hold
 1. Every date in my range is on the weekly pages exactly once, under its correct weekday.

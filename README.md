@@ -98,14 +98,18 @@ before it's written as SVG.
   all of those are gone.
 
 The seal is checked again just before each removal, but an editor that saves between that check and
-the removal would still lose its change.
+the removal would still lose its change. On a disk that can't claim a name in one step, such as some
+shared folders, so would one that creates a page's file just as that page is saved.
 
 **Only tested:**
 - Reading the planner file, from its words to a repeat.
 - That every name is printed in full, in its own box or in the week's list, under the right days.
+- That the weeks come in order, and their numbers.
+- That the scale fills the page and is the same on both halves of a week, that a box has its lane's
+  full width, and that nothing is drawn over a box or a name.
 - What the month spreads show, that each month has one, and where it comes.
-- Where the columns lie and how they are ruled, the headings, the spelling of the weekdays, and that
-  the hours are labeled at all.
+- Where the columns lie and how they are ruled and shaded, the headings, the spelling of the
+  weekdays, and that the hours are labeled at all.
 - That the SVG files show the layout, under the right page numbers, and that everything is clipped to
   the writing area and fits in it.
 - That a change or a new name breaks a seal, which names count as a page's, and that links are spared.
@@ -114,4 +118,7 @@ the removal would still lose its change.
 test/read_back.py makes random planners, with every kind of repeat and any first weekday. It reads the
 dates, boxes, names, lists and months from the saved files, and compares them with Python's calendar.
 
-Text is measured as Helvetica, Arial or Liberation Sans. Beyond ASCII its width is an estimate.
+Text is measured as Helvetica, Arial or Liberation Sans. Beyond ASCII its width is an estimate, which
+is tested to leave room for emoji and for Liberation Sans. A script that needs another font may come
+out wider, and lose the end of a line. Lines run from left to right, so a name that mixes Hebrew or
+Arabic with Latin letters has its parts in that order.
