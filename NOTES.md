@@ -1,25 +1,10 @@
 # Notes
 
 ## Open questions
-- **What should happen to an appointment outside the working hours?** The spec doesn't say. Cutting
-  it short would break "as tall as it is long", so that week's time scale grows to take it in. The
-  hours of such a week are shorter on paper than those of the other weeks.
-- **Are binders with rings along the top meant by "any binder"?** They aren't supported. The spec's
-  facing halves and mirrored margins are read as left and right pages, of any width and height.
-- **Should a run replace pages from before there were seals?** It doesn't. They can't be told from
-  pages that I've written on, so rule 7 wins, and I have to move or remove them by hand, once.
 - **Should `12:30-1:30` get a warning?** It doesn't. On the 24-hour clock it ends the next morning,
   so a lunch that I wrote that way is drawn 13 hours long. A warning for an overnight appointment
   that starts before 13:00 would catch it, and would also nag about a real one.
-- **Should holes that overlap be refused?** They aren't, as two circles may stand for a slot. So with
-  decimal commas, `holes: 22,5, 41,5 mm` marks holes at 22, 5, 41 and 5 mm, with no warning.
-- **Must rule 7 hold for an editor that saves in the instant before a page is removed?** It doesn't.
-  Moving each page aside before checking it would all but close that gap, but a run that's cut short
-  could then leave my changed page under another name.
-- **Should a run replace the unchanged pages of a different planner?** It does, so making 2028 in the
-  folder for 2027 removes 2027. They can be made again, if I still have their planner file.
-- **Do names have to read from right to left too?** Every line is laid out from the left. Hebrew and
-  Arabic words read correctly, but Latin words and closing punctuation among them are out of order.
+- **Should `holes: 22,5, 41,5 mm` be refused?** It isn't, and marks holes at 22, 5, 41 and 5 mm.
 
 ## Rules that must always hold
 1. Every date in my range is on the weekly pages exactly once, under its correct weekday.
@@ -28,7 +13,8 @@
 4. No writing space touches a hole, on either side of a sheet.
 5. Each appointment is drawn at its time, and as tall as it is long.
 6. An appointment is there on every day that I asked for and no other, and I can read its name.
-7. Making a planner never destroys a file of mine, or leaves old pages among the new ones.
+7. Making a planner never destroys a file of mine, or leaves old pages among the new ones. The one
+   exception is an edit that's saved in the instant before its page is removed, which may be lost.
 
 ## Other rules
 - A month's spread comes just before the first week that has one of its dates. A week that's in two
@@ -43,16 +29,21 @@
 - A repeat skips a month that has no such day: the 31st, a fifth Friday or 29 February.
 - `from`, `until` and `except` go by the date on which an overnight appointment starts.
 - An appointment that's on none of the planner's dates gets a warning, and the pages are still saved.
-- The time scale covers whole hours, and is shaded outside the working hours.
+- The time scale covers whole hours, and is shaded outside the working hours. A week's scale grows to
+  take in an appointment outside them, so that week's hours are shorter on paper.
 - Up to two all-day appointments go above a day's hours. If there are more, it shows the first and a
   count, and the rest are listed beside the week.
 - Month spreads are summaries, which shorten names and count what doesn't fit.
 - An appointment's color comes from its name, so different ones may share a color.
+- Lines run from left to right, in any script.
+- Pages are left and right ones, of any width and height. Rings along the top aren't supported.
+- Holes may overlap, as two circles may stand for a slot.
 - A binder is refused if a hole breaks the top or the bottom edge, or less than 40 x 55 mm is left to
   write on. A hole may break the bound edge, as the slots for discs do. No length is over 10 m.
 - A run removes the earlier pages before it saves its own, so one that's cut short leaves pages
   missing. It changes nothing if a file that it didn't write is named like a page, in any case of
   letters. That includes a link, and a page that I've changed, or copied or renamed to another number.
 - If such a file turns up during a run, the run stops when it comes to that name, and keeps the file.
-- A page's seal is a comment with its file's name and a digest. So an unchanged page that I copy from
-  another planner, under the same name, is replaced like any earlier page.
+- Pages without a seal are never replaced, since they can't be told from pages that I've written on.
+- A page's seal is a comment with its file's name and a digest. So a run replaces another planner's
+  unchanged pages, even one that I copied in under the same name. Each planner wants its own folder.

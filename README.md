@@ -9,11 +9,13 @@ and everything keeps clear of the holes.
 
 This saves `page-001.svg` and the rest, in place of any pages from an earlier run. Print them at
 actual size on both sides, turning over on the bound edge. Page 1 is a right page. A faint outline
-shows where to cut, and circles show where to punch.
+shows where to cut, and circles show where to punch. The rings have to be at the side: a binder with
+rings along the top isn't supported.
 
 Each page ends with a seal, so that a later run can tell it from a file of yours. If you've changed a
 page, or copied it to another page's name, the run stops and asks you to move it. It does the same
-for pages from a version that had no seals.
+for pages from a version that had no seals. But a run does replace another planner's unchanged pages,
+so give each planner its own folder.
 
 The exit code is 1 for a mistake in the planner file, 2 for a wrong command line or a file that can't
 be read, and 3 if the pages can't be saved.
@@ -42,6 +44,7 @@ be read, and 3 if the pages can't be saved.
 | `title` | puts a title page first | no title page |
 
 Lengths are in `mm`, `cm` or `in`, with a point for decimals. Commas divide a list.
+Holes may overlap, as for a slot, and get no warning if they do.
 
 An appointment is `WHEN | TIME | NAME`. TIME is `all day`, or like `9:00-10:30` on a 24-hour clock,
 and `22:00-6:00` ends the next morning. WHEN is like one of these:
