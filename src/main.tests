@@ -3,6 +3,11 @@ import sim
 import server/scenarios { CommandResult, check_concurrent, read_file, run_command, write_file }
 
 const paper = "page: 95 x 171 mm\nholes: 22, 149 mm\nhole inset: 6 mm\n"
+const saved_six = "Saved 6 pages. Print them at actual size, on both sides.\n"
+
+fn first_week_of_march(holes: Str, lines: Str) -> Text {
+  "dates: 2027-03-01 to 2027-03-07\npage: 95 x 171 mm\nholes: {holes}\nhole inset: 6 mm\n{lines}"
+}
 
 fn with_tool(scene: fn()) {
   one_week = "{paper}dates: 2027-01-04 to 2027-01-10\n"
@@ -24,8 +29,7 @@ fn eight_pages() -> List<Text?> {
 
 test "the pages are saved with their numbers" with scenarios {
   with_tool(() => {
-    expect run_command("week.txt --out pages")
-      == CommandResult { stdout: "Saved 6 pages. Print them at actual size, on both sides.\n" }
+    expect run_command("week.txt --out pages") == CommandResult { stdout: saved_six }
     expect saved("pages/page-001.svg").contains(">Notes<")
     expect saved("pages/page-002.svg").contains(">January 2027<")
     expect saved("pages/page-004.svg").contains(">Monday<")
@@ -182,5 +186,30 @@ test "an appointment that's never drawn gets a warning" with scenarios {
     found = run_command("slip.txt -o pages")
     expect found.exit_code == 0
     expect found.stderr == "planner: warning: 'Wrong year' isn't on any of the planner's dates\n"
+  })
+}
+
+test "a comma between two digits of the holes is refused, and nothing changes" with scenarios {
+  with_tool(() => {
+    expect run_command("june.txt -o pages").exit_code == 0
+    before = eight_pages()
+    holes = each("22,5, 41,5 mm", "22,41,60 mm", "2.2, 4.1, 11,1, 13 cm")
+    write_file("p.txt", first_week_of_march(holes, ""))
+    expect run_command("p.txt -o pages") == CommandResult {
+      exit_code: 1,
+      stderr: "planner: p.txt:3: expected a point for decimals and a space after each comma, "
+        + "but found '{holes}'\n",
+    }
+
+    expect eight_pages() == before
+  })
+}
+
+test "other commas are read as usual" with scenarios {
+  with_tool(() => {
+    class = "every Mon,Wed except 2027-03-01,2027-03-08 | 9:00-10:00 | Class"
+    write_file("p.txt", first_week_of_march("22.5, 41.5 , 44 mm", class))
+    expect run_command("p.txt -o pages") == CommandResult { stdout: saved_six }
+    expect saved("pages/page-004.svg").count(">Class<") == 1
   })
 }
