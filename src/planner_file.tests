@@ -79,3 +79,45 @@ test "a damaged file is read or refused" (position: u16, new_byte: u8?) {
   if new_byte is some(byte) { input[index] = byte } else { input.truncate(index) }
   _ = tasks.isolated(limits: tasks.Limits { cpu: :total(1s) }, () => refusal(input.utf8_lossy()))
 }
+
+type Whole = Int where 3 <= it <= 300
+type Tenths = Int where 0 <= it <= 9
+
+// A number as someone might write it. It has a decimal comma or a point, if it has tenths.
+data Written { whole: Whole, tenths: Tenths?, has_comma: Bool }
+
+fn Written.spelled(self) -> Text {
+  tenths = @tenths else return "{@whole}"
+  if @has_comma { "{@whole},{tenths}" } else { "{@whole}.{tenths}" }
+}
+
+fn Written.meant(self, unit: Int) -> Int { (@whole * 10 + (@tenths else 0)) * unit / 10 }
+
+// Any of those numbers fits on this page, in any unit.
+const huge_page = "dates: 2027\npage: 10000 x 10000 mm\nhole inset: 6 mm\n"
+
+test "the holes are the ones that I meant, unless a decimal comma has the line refused" (
+  first: Written,
+  others: List<Written>,
+) {
+  numbers = [first] + others
+  separator = each(", ", " , ", " ,", ",\t")
+  (suffix, unit) = each(("mm", mm), (" cm", 10 * mm), (" in", 25_400))
+  text = "{huge_page}holes: {numbers.map(number => number.spelled()).join(separator)}{suffix}"
+  if numbers.any(number => number.spelled().has(',')) {
+    expect parse(text) fails Invalid { line: some(4), .. }
+  } else {
+    expect parse(text).binder.holes == numbers.map(number => number.meant(unit))
+  }
+}
+
+test "no other length is misread for its decimal comma" (whole: Whole, tenths: Tenths) {
+  line = each(
+    "page: N x 400 mm",
+    "page: 400 x N mm",
+    "hole inset: N mm",
+    "hole diameter: N mm",
+    "margin: N mm",
+  )
+  expect refusal(line.replace("N", "{whole},{tenths}")).starts_with("1: expected ")
+}
