@@ -4,7 +4,6 @@
 - **Should `12:30-1:30` get a warning?** It doesn't. On the 24-hour clock it ends the next morning,
   so a lunch that I wrote that way is drawn 13 hours long. A warning for an overnight appointment
   that starts before 13:00 would catch it, and would also nag about a real one.
-- **Should `holes: 22,5, 41,5 mm` be refused?** It isn't, and marks holes at 22, 5, 41 and 5 mm.
 
 ## Rules that must always hold
 1. Every date in my range is on the weekly pages exactly once, under its correct weekday.
@@ -15,6 +14,7 @@
 6. An appointment is there on every day that I asked for and no other, and I can read its name.
 7. Making a planner never destroys a file of mine, or leaves old pages among the new ones. The one
    exception is an edit that's saved in the instant before its page is removed, which may be lost.
+8. A number that I wrote with a decimal comma never becomes two holes.
 
 ## Other rules
 - A month's spread comes just before the first week that has one of its dates. A week that's in two

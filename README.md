@@ -43,7 +43,8 @@ be read, and 3 if the pages can't be saved.
 | `week starts` | any weekday | `Monday` |
 | `title` | puts a title page first | no title page |
 
-Lengths are in `mm`, `cm` or `in`, with a point for decimals. Commas divide a list.
+Lengths are in `mm`, `cm` or `in`, with a point for decimals. Commas divide a list. In `holes`,
+put a space after each comma: one with a digit on each side, as in `22,5` or `22,41,60`, is refused.
 Holes may overlap, as for a slot, and get no warning if they do.
 
 An appointment is `WHEN | TIME | NAME`. TIME is `all day`, or like `9:00-10:30` on a 24-hour clock,
@@ -105,7 +106,7 @@ the removal would still lose its change. On a disk that can't claim a name in on
 shared folders, so would one that creates a page's file just as that page is saved.
 
 **Only tested:**
-- Reading the planner file, from its words to a repeat.
+- Reading the planner file, from its words to a repeat, and that a decimal comma is refused.
 - That every name is printed in full, in its own box or in the week's list, under the right days.
 - That the weeks come in order, and their numbers.
 - That the scale fills the page and is the same on both halves of a week, that a box has its lane's

@@ -76,7 +76,7 @@ fn Draft.set(edit self, setting: Setting, value: Str) {
     :title => @title = value
     :dates => @range = year_or_range(value)
     :page => @page = page_size(value)
-    :holes => @holes = values.lengths(value, ",")
+    :holes => @holes = hole_positions(value)
     :hole_diameter => @hole_diameter = values.length(value)
     :hole_inset => @hole_inset = values.length(value)
     :margin => @margin = values.length(value)
@@ -97,6 +97,17 @@ fn page_size(text: Str) -> (Length, Length) {
   [width, height] = values.lengths(text.replace("×", "x"), "x")
     else fail expected("a width and a height, such as 95 x 171 mm", text)
   (width, height)
+}
+
+// A comma between two digits could be a decimal comma or divide two holes, so it's refused.
+fn hole_positions(text: Str) -> List<Length> {
+  for at in 1..text.size - 1 {
+    if text[at] == ',' and text[at - 1].is_digit() and text[at + 1].is_digit() {
+      fail expected("a point for decimals and a space after each comma", text)
+    }
+  }
+
+  values.lengths(text, ",")
 }
 
 fn working_hours(text: Str) -> Span {

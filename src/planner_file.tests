@@ -94,7 +94,7 @@ fn Written.spelled(self) -> Text {
 fn Written.meant(self, unit: Int) -> Int { (@whole * 10 + (@tenths else 0)) * unit / 10 }
 
 // Any of those numbers fits on this page, in any unit.
-const huge_page = "dates: 2027\npage: 10000 x 10000 mm\nhole inset: 6 mm\n"
+const huge_page = "dates: 2027\npage: 10000 x 10000 mm\nhole inset: 6 mm\nhole diameter: 1 mm\n"
 
 test "the holes are the ones that I meant, unless a decimal comma has the line refused" (
   first: Written,
@@ -105,7 +105,7 @@ test "the holes are the ones that I meant, unless a decimal comma has the line r
   (suffix, unit) = each(("mm", mm), (" cm", 10 * mm), (" in", 25_400))
   text = "{huge_page}holes: {numbers.map(number => number.spelled()).join(separator)}{suffix}"
   if numbers.any(number => number.spelled().has(',')) {
-    expect parse(text) fails Invalid { line: some(4), .. }
+    expect parse(text) fails Invalid { line: some(5), .. }
   } else {
     expect parse(text).binder.holes == numbers.map(number => number.meant(unit))
   }
