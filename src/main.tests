@@ -213,3 +213,49 @@ test "other commas are read as usual" with scenarios {
     expect saved("pages/page-004.svg").count(">Class<") == 1
   })
 }
+
+const six_holes = "22, 41, 60, 111, 130, 149 mm"
+
+fn long_day_warning(title: Str, start: Str, end: Str) -> Text {
+  "planner: warning: '{title}' runs from {start} to {end} the next day; "
+    + "times are on a 24-hour clock\n"
+}
+
+test "what starts before 13:00 and ends the next day gets a warning" with scenarios {
+  with_tool(() => {
+    (lines, stderr) = each(
+      ("every weekday | 12:30-1:30 | Lunch", long_day_warning("Lunch", "12:30", "1:30")),
+      ("2027-03-02 | 09:00-05:00 | Office", long_day_warning("Office", "9:00", "5:00")),
+      (
+        """
+          2027-03-01 | 13:00-1:00 | Fair
+          2027-03-03 | 12:00-0:00 | Wedding
+          2027-03-05 | 12:59-0:01 | On call
+          """,
+        long_day_warning("On call", "12:59", "0:01"),
+      ),
+    )
+    write_file("p.txt", first_week_of_march(six_holes, lines))
+    expect run_command("p.txt -o pages") == CommandResult { stdout: saved_six, stderr }
+  })
+}
+
+test "each such line gets one, in the file's order and before the other warnings" with scenarios {
+  with_tool(() => {
+    lines = """
+      2026-03-01 | 9:00-10:00 | Wrong year
+      2027-03-05 | 12:30-1:30 | Lunch
+      2026-03-02 | 9:00-5:00 | Both
+      2027-03-05 | 12:30-1:30 | Lunch
+      """
+    write_file("p.txt", first_week_of_march(six_holes, lines))
+    expect run_command("p.txt -o pages") == CommandResult {
+      stdout: saved_six,
+      stderr: long_day_warning("Lunch", "12:30", "1:30")
+        + long_day_warning("Both", "9:00", "5:00")
+        + long_day_warning("Lunch", "12:30", "1:30")
+        + "planner: warning: 'Wrong year' isn't on any of the planner's dates\n"
+        + "planner: warning: 'Both' isn't on any of the planner's dates\n",
+    }
+  })
+}
