@@ -259,3 +259,55 @@ test "each such line gets one, in the file's order and before the other warnings
     }
   })
 }
+
+type MinuteOfDay = Int where 0 <= it < 24 * 60
+type MinuteOfHour = Int where 0 <= it < 60
+
+fn written(minute: Int) -> Text { "{minute / 60}:{(minute % 60).zero_pad(2)}" }
+
+// Returns the warnings for appointments at these times, which are named by their positions.
+fn warnings_for(times: [(Int, Int)]) -> Text {
+  var lines = ""
+  for index, (start, end) in times {
+    lines.add("2027-03-02 | {written(start)}-{written(end)} | n{index}\n")
+  }
+
+  write_file("p.txt", first_week_of_march(six_holes, lines))
+  found = run_command("p.txt -o pages")
+  expect found.exit_code == 0
+  found.stderr
+}
+
+test "no afternoon's end on a 12-hour clock makes a night of it unannounced" (
+  past_start: MinuteOfHour,
+  past_end: MinuteOfHour,
+) with scenarios {
+  var times = List<(Int, Int)>(), expected = ""
+  for start_hour in 2..=12 {
+    for end_hour in 1..start_hour {
+      (start, end) = (start_hour * 60 + past_start, end_hour * 60 + past_end)
+      expected.add(long_day_warning("n{times.size}", written(start), written(end)))
+      times.push((start, end))
+    }
+  }
+
+  with_tool(() => { expect warnings_for(times) == expected })
+}
+
+test "at any times, just what starts before 13:00 and passes midnight gets a warning" (
+  drawn: List<(MinuteOfDay, MinuteOfDay)>,
+) with scenarios {
+  var times = List<(Int, Int)>(), expected = ""
+  for (start, length) in drawn {
+    if length == 0 { continue }  // That's refused.
+
+    end = (start + length) % (24 * 60)
+    if start < 13 * 60 and start + length > 24 * 60 {
+      expected.add(long_day_warning("n{times.size}", written(start), written(end)))
+    }
+
+    times.push((start, end))
+  }
+
+  with_tool(() => { expect warnings_for(times) == expected })
+}
