@@ -1,9 +1,7 @@
 # Notes
 
 ## Open questions
-- **Should `12:30-1:30` get a warning?** It doesn't. On the 24-hour clock it ends the next morning,
-  so a lunch that I wrote that way is drawn 13 hours long. A warning for an overnight appointment
-  that starts before 13:00 would catch it, and would also nag about a real one.
+None.
 
 ## Rules that must always hold
 1. Every date in my range is on the weekly pages exactly once, under its correct weekday.
@@ -29,6 +27,8 @@
 - A repeat skips a month that has no such day: the 31st, a fifth Friday or 29 February.
 - `from`, `until` and `except` go by the date on which an overnight appointment starts.
 - An appointment that's on none of the planner's dates gets a warning, and the pages are still saved.
+- Each line that may be on a 12-hour clock gets its own warning, even if it's on none of the dates.
+  Those come first, in the file's order.
 - The time scale covers whole hours, and is shaded outside the working hours. A week's scale grows to
   take in an appointment outside them, so that week's hours are shorter on paper.
 - Up to two all-day appointments go above a day's hours. If there are more, it shows the first and a

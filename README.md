@@ -66,6 +66,10 @@ and `22:00-6:00` ends the next morning. WHEN is like one of these:
 
 Any repeat may end with `from`, `until` and `except`, in that order. Both ends are included.
 
+An appointment that starts before 13:00 and ends the next day, after 0:00, gets a warning, since
+`12:30-1:30` was probably meant as `12:30-13:30`. It's still drawn as it's written, and the pages are
+saved. No other slip of the clock is noticed: `13:00-1:00`, `12:00-0:00` and `2:00-3:00` get none.
+
 A week's hours grow to take in an appointment outside the working hours. If a box is too small for
 its name, the name is listed beside the week, and on further pages if need be.
 
@@ -107,6 +111,7 @@ shared folders, so would one that creates a page's file just as that page is sav
 
 **Only tested:**
 - Reading the planner file, from its words to a repeat, and that a decimal comma is refused.
+- Which appointments get a warning.
 - That every name is printed in full, in its own box or in the week's list, under the right days.
 - That the weeks come in order, and their numbers.
 - That the scale fills the page and is the same on both halves of a week, that a box has its lane's

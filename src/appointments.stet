@@ -36,6 +36,12 @@ pub fn timing_between(start: Minute, end: Minute) -> Timing? {
   if end == 0 { :within_day(evening) } else { :overnight(evening, Span { start: 0, end }) }
 }
 
+// Returns the start and the end, if it's overnight but may have been meant on a 12-hour clock.
+pub fn Timing.doubtful_times(self) -> (Minute, Minute)? {
+  :overnight(evening, morning) = self else return none
+  if evening.start < 13 * 60 { (evening.start, morning.end) } else { none }
+}
+
 // The part of an appointment that's on one date.
 pub data Booking { span: Span, title: Text }
 

@@ -6,8 +6,10 @@ import cli
 import io
 import system
 import ./appointments
+import ./clock { clock_time }
 import ./folder
 import ./pages
+import ./planner { Planner }
 import ./planner_file
 
 // So the claims of `folder.save` cover all that's done to anyone's files.
@@ -25,6 +27,20 @@ fn report(exit_code: u8, message: Str) -> u8 {
   io.report(exit_code, "planner: {system.unquoted_line(message)}")
 }
 
+fn print_warnings(planner: Planner) {
+  for appointment in planner.appointments {
+    (start, end) = appointment.timing.doubtful_times() else continue
+    io.print_error(
+      "planner: warning: '{appointment.title}' runs from {clock_time(start)} to {clock_time(end)} "
+        + "the next day; times are on a 24-hour clock"
+    )
+  }
+
+  for title in appointments.unused(planner.appointments, planner.range) {
+    io.print_error("planner: warning: '{title}' isn't on any of the planner's dates")
+  }
+}
+
 fn main() -> u8 {
   options = cli.read<Options>("planner") catch e { return cli.report(e) }
   text = io.read_text(options.file.path()) catch e { return report(2, e.unquoted()) }
@@ -33,9 +49,7 @@ fn main() -> u8 {
     return report(1, "{options.file.text()}{place}: {invalid.message}")
   }
 
-  for title in appointments.unused(planner.appointments, planner.range) {
-    io.print_error("planner: warning: '{title}' isn't on any of the planner's dates")
-  }
+  print_warnings(planner)
 
   book = pages.plan(planner)
   folder.save(
