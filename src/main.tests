@@ -311,3 +311,24 @@ test "at any times, just what starts before 13:00 and passes midnight gets a war
 
   with_tool(() => { expect warnings_for(times) == expected })
 }
+
+test "overnight appointments are saved with their real times, on the last date too" with scenarios {
+  with_tool(() => {
+    lines = """
+      2027-03-02 | 20:00-0:30 | Gig
+      2027-03-04 | 23:50-0:05 | Meter reading
+      2027-03-07 | 22:00-6:00 | Night shift
+      """
+    write_file("p.txt", first_week_of_march(six_holes, lines))
+    expect run_command("p.txt -o pages") == CommandResult { stdout: saved_six }
+    pages = eight_pages().map(page => page else "").join("")
+    for label in ["20:00–0:30", "Thu 23:50–0:05", "Fri until 0:05", "22:00–6:00"] {
+      expect pages.contains(">{label}<")
+    }
+
+    expect pages.contains(">20:00 Gig<") and pages.contains(">–0:30 Gig<")
+    expect not pages.contains("24:00")
+      and not pages.contains(">0:00")
+      and not pages.contains(" 0:00")
+  })
+}

@@ -65,3 +65,12 @@ test "those that don't fit are counted" {
   left_out = texts(page, :caption).sum(text => text.to_int() else panic("that's a count"))
   expect texts(page, :appointment).size + left_out == count
 }
+
+test "the morning of an overnight appointment has its end, and no start" {
+  planner = with_appointments("""
+    2027-03-02 | 20:00-0:30 | Gig
+    2027-03-10 | 0:00-0:30 | Vigil
+    """)
+  expect texts(draw(planner, YearMonth { year: 2027, month: 3 }, :left), :appointment)
+    == ["20:00 Gig", "–0:30 Gig", "0:00 Vigil"]
+}

@@ -118,3 +118,40 @@ test "on any page, the list keeps each weekday and each time on one line" (
     expect line.text.replace("–", " ").words().all(word => whole.has(word))
   }
 }
+
+fn first_of_march(planner: Planner) -> List<Mark> {
+  Side.all.flat_map(side => draw(planner, week_with("2027-03-01"), side))
+}
+
+test "an overnight appointment's boxes have its real times" {
+  planner = with_appointments("""
+    2027-03-01 | 20:00-2:30 | Gig
+    2027-03-03 | 20:00-0:00 | Ball
+    2027-03-04 | 20:00-24:00 | Ball
+    2027-03-06 | 0:00-2:30 | Vigil
+    """)
+  expect texts(first_of_march(planner), :time)
+    == ["20:00–2:30", "until 2:30", "20:00–24:00", "20:00–24:00", "0:00–2:30"]
+}
+
+test "entries share their weekdays if their times read the same, and only then" {
+  planner = with_appointments("""
+    2027-03-01 | 23:50-0:05 | Meter
+    2027-03-02 | 23:50-0:10 | Meter
+    2027-03-03 | 23:55-0:05 | Meter
+    2027-03-04 | 23:50-24:00 | Meter
+    2027-03-05 | 0:00-0:05 | Meter
+    2027-03-07 | 23:50-0:05 | Meter
+    """)
+  listed = list_unnamed(planner, week_with("2027-03-01")).beside_week
+  expect listed.map(line => line.text).join(" ")
+    == [
+      "Mon Sun 23:50–0:05 Meter",
+      "Tue Thu until 0:05 Meter",
+      "Tue 23:50–0:10 Meter",
+      "Wed until 0:10 Meter",
+      "Wed 23:55–0:05 Meter",
+      "Thu 23:50–24:00 Meter",
+      "Fri 0:00–0:05 Meter",
+    ].join(" ")
+}
