@@ -56,3 +56,30 @@ test "any page that's accepted keeps its marks in the writing area" (wider: u8, 
     range: dates("2027-12-29", "2028-01-02"),
   })
 }
+
+type MinuteOfDay = Int where 0 <= it < 24 * 60
+
+fn written(minute: Int) -> Text { "{minute / 60}:{(minute % 60).zero_pad(2)}" }
+
+// A time is a start if it's before a dash or a name, and an end if it's after a dash or "until".
+test "no label on any page has a start or an end that the appointment doesn't have" (
+  start: MinuteOfDay,
+  end: MinuteOfDay,
+) {
+  if start == end { return }  // That's refused.
+
+  title = each("I", "a name that no box has room for ".repeat(4))
+  planner = Planner {
+    ..with_appointments("every Tue and Sun | {written(start)}-{written(end)} | {title}"),
+    binder: each(binders),
+    range: dates("2027-03-01", "2027-03-07"),
+  }
+
+  printed =
+    draw_all(planner).flat_map(page => texts(page, :time) + texts(page, :appointment)).join(" ")
+  words = printed.replace("– ", "–").replace("until ", "–").replace("…", "").words().list()
+  (starts, ends) = (written(start), if end == 0 { "24:00" } else { written(end) })
+  for word in words.filter(word => word.bytes.any(byte => byte.is_digit())) {
+    expect [starts, "{starts}–{ends}", "–{ends}"].has(word)
+  }
+}

@@ -9,7 +9,7 @@ import random
 import re
 import subprocess
 import xml.etree.ElementTree as xml
-from collections import Counter, defaultdict
+from collections import Counter, defaultdict, namedtuple
 from datetime import date, timedelta
 from fractions import Fraction
 from functools import cache
@@ -19,6 +19,10 @@ SVG = "{http://www.w3.org/2000/svg}"
 DAY = timedelta(1)
 MIDNIGHT = 24 * 60
 NAMES = ["A{}", "Gym", "Meeting <{}> & tea", "Überraschungsparty{} 会議", "Call {} | " + "and then " * 9 + "go"]
+
+# What an appointment puts on one date: its box's span, and what the week and the month say of it.
+# All day, the span is None.
+Part = namedtuple("Part", "span name times summary")
 
 
 def rectangle(element):
@@ -149,17 +153,22 @@ def clock(minute):
 
 
 def random_appointment(rng, days, name):
-    """Returns its line, and a (date, span, name) for each part. All day, the span is None."""
+    """Returns its line, and a (date, Part) for each part. Labels go by the times that are written."""
     words, dates = random_schedule(rng, [days[0] - DAY] + days)
     start = rng.randrange(6 * 60, 20 * 60, rng.choice([1, 30]))
     end, morning = start + rng.choice([1, 15, 30, 60, 200]), rng.randrange(1, start)
-    within_day = f"{clock(start)}-{clock(end)}", [(0, (start, end))]
-    times, spans = rng.choice(6 * [within_day] + 3 * [("all day", [(0, None)])] + [
-        (f"{clock(start)}-{rng.choice(['0:00', '24:00'])}", [(0, (start, MIDNIGHT))]),
-        (f"{clock(start)}-{clock(morning)}", [(0, (start, MIDNIGHT)), (1, (0, morning))]),
+
+    def first_part(bottom, ends):
+        return Part((start, bottom), name, f"{clock(start)}–{clock(ends)}", f"{clock(start)} {name}")
+
+    next_morning = Part((0, morning), name, f"until {clock(morning)}", f"–{clock(morning)} {name}")
+    within_day = f"{clock(start)}-{clock(end)}", [first_part(end, end)]
+    times, parts = rng.choice(6 * [within_day] + 3 * [("all day", [Part(None, name, "all day", name)])] + [
+        (f"{clock(start)}-{rng.choice(['0:00', '24:00'])}", [first_part(MIDNIGHT, MIDNIGHT)]),
+        (f"{clock(start)}-{clock(morning)}", [first_part(MIDNIGHT, morning), next_morning]),
     ])
-    parts = [(day + later * DAY, span, name) for day in dates for later, span in spans]
-    return f"{words} | {times} | {name}", parts
+    dated = [(day + later * DAY, part) for day in dates for later, part in enumerate(parts)]
+    return f"{words} | {times} | {name}", dated
 
 
 def check_holes(page, width, inset, holes):
@@ -185,10 +194,6 @@ def check_nothing_is_hidden(page):
                 drawn.append(((area[0] + area[2]) / 2, (area[1] + area[3]) / 2))
 
 
-def times(span):
-    return f"{clock(span[0])}–{clock(span[1])}" if span else "all day"
-
-
 def squeezed(text):
     """A list may break a line inside a word, so it's read without its spaces."""
     return text.replace(" ", "")
@@ -199,7 +204,7 @@ def is_start_of(shown, text):
 
 
 def read_boxes(page, area):
-    """Returns the span of each box in a column, by the page's own hour labels, and its name."""
+    """Returns the span of each box in a column, by the page's own hour labels, and its texts."""
     labels = page.labels("hour")
     hours = [int(label.text) for label in labels]
     heights = [Fraction(label.get("y")) - Fraction(label.get("font-size")) / 3 for label in labels]
@@ -213,8 +218,7 @@ def read_boxes(page, area):
         start = hours[0] * 60 + round((top - heights[0]) / per_minute)
         span = None if bottom < rules[0] else (start, start + (bottom - top) / per_minute)
         assert span is None or rules[0] <= top < bottom <= rules[-1]
-        assert page.texts("time", box) in ([], [times(span and tuple(map(int, span)))])
-        yield span, " ".join(page.texts("appointment", box))
+        yield span, " ".join(page.texts("appointment", box)), page.texts("time", box)
 
 
 def read_list(left, later_pages):
@@ -228,30 +232,40 @@ def read_list(left, later_pages):
     lines = [line for line in lines if line[0] in ("time", "listed")]
     runs = itertools.groupby(lines, key=lambda line: line[0])
     texts = [squeezed("".join(text for _, text in run)) for _, run in runs]
-    listed = defaultdict(set)
+    listed, entries = defaultdict(set), set()
     for when, name in zip(texts[::2], texts[1::2], strict=True):
         weekdays, time = re.fullmatch(r"(Daily|(?:[A-Z]..)+)(.*)", when).groups()
+        assert (time, name) not in entries
+        entries.add((time, name))
         for weekday in calendar.day_abbr if weekdays == "Daily" else re.findall("...", weekdays):
             listed[weekday].add((time, name))
     return listed
 
 
+def in_order(agenda):
+    """All-day appointments come first, then the rest by time, with the longer of a tie first."""
+    return sorted(agenda, key=lambda part: (part.span[0], -part.span[1]) if part.span else (-1, 0))
+
+
 def check_day(page, area, agenda, listed):
     """Each appointment has a box, and its whole name is there or in the list. No other has either."""
     drawn = list(read_boxes(page, area))
-    all_day = sum(span is None for span, _ in agenda)
+    all_day = sum(part.span is None for part in agenda)
     boxed = all_day if all_day <= 2 else 1
-    assert Counter(span for span, _ in drawn) == Counter(
-        [span for span, _ in agenda if span] + boxed * [None]
+    assert Counter(span for span, _, _ in drawn) == Counter(
+        [part.span for part in agenda if part.span] + boxed * [None]
     )
     assert page.texts("caption", area) == ([f"+{all_day - boxed}"] if boxed < all_day else [])
 
-    whole = Counter((span, name) for span, name in drawn if name and not name.endswith("…"))
-    unnamed = Counter(agenda) - whole
-    assert whole + unnamed == Counter(agenda)
-    assert listed == {(squeezed(times(span)), squeezed(name)) for span, name in unnamed}
-    for span, shown in drawn:
-        assert not shown or any(is_start_of(shown, name) for at, name in agenda if at == span)
+    # The boxes are drawn in the summary's order, which tells apart two with one span and one name.
+    parts = in_order(agenda)
+    unnamed = parts[boxed:all_day]
+    for (span, shown, times), part in zip(drawn, parts[:boxed] + parts[all_day:], strict=True):
+        assert span == part.span and (not shown or is_start_of(shown, part.name))
+        assert times in ([], [part.times]), (times, part)
+        if shown != part.name:
+            unnamed.append(part)
+    assert listed == {(squeezed(part.times), squeezed(part.name)) for part in unnamed}, (listed, unnamed)
 
 
 def check_hours(page, working_hours, spans):
@@ -276,7 +290,7 @@ def check_weeks(pages, days, first_weekday, working_hours, agendas):
         assert left.number % 2 == 0 and right.number == left.number + 1
         week = [start + (7 * count + n) * DAY for n in range(7)]
         [thursday] = (day for day in week if day.weekday() == calendar.THURSDAY)
-        spans = [span for day in week if day in days for span, _ in agendas[day] if span]
+        spans = [part.span for day in week if day in days for part in agendas[day] if part.span]
         assert left.rules() == right.rules()
         for page in (left, right):
             assert page.labels("caption")[-1].text == f"Week {thursday.isocalendar().week}"
@@ -307,10 +321,8 @@ def check_weeks(pages, days, first_weekday, working_hours, agendas):
 
 
 def check_summary(page, cell, agenda):
-    """All-day appointments come first, then the rest by time. Those that don't fit are counted."""
-    timed = sorted((each for each in agenda if each[0]), key=lambda each: (each[0][0], -each[0][1]))
-    expected = [name for span, name in agenda if not span]
-    expected += [f"{clock(span[0])} {name}" for span, name in timed]
+    """Those that don't fit are counted."""
+    expected = [part.summary for part in in_order(agenda)]
     shown = page.texts("appointment", cell)
     assert len(shown) == len(page.boxes(cell)) <= len(expected)
     assert all(map(is_start_of, shown, expected)), (shown, expected)
@@ -366,8 +378,8 @@ def check_planner(seed):
     for number in range(rng.choice([0, 6, 25])):
         line, parts = random_appointment(rng, days, rng.choice(NAMES).format(number))
         lines.append(line)
-        for day, span, name in parts:
-            agendas[day].append((span, name))
+        for day, part in parts:
+            agendas[day].append(part)
 
     Path("planner.txt").write_text("\n".join(lines))
     subprocess.run([os.environ["PROGRAM"], "planner.txt", "--out", "pages"], check=True)
