@@ -13,6 +13,7 @@ None.
 7. Making a planner never destroys a file of mine, or leaves old pages among the new ones. The one
    exception is an edit that's saved in the instant before its page is removed, which may be lost.
 8. A number that I wrote with a decimal comma never becomes two holes.
+9. No label says that an appointment starts or ends at a time when it doesn't.
 
 ## Other rules
 - A month's spread comes just before the first week that has one of its dates. A week that's in two
@@ -25,6 +26,7 @@ None.
 - An appointment can't start and end at the same time, and working hours can't pass midnight.
 - Times are those on the wall, so a change of the clocks doesn't change a box's height.
 - A repeat skips a month that has no such day: the 31st, a fifth Friday or 29 February.
+- Entries in a week's list share their weekdays if they have one name and their times read the same.
 - `from`, `until` and `except` go by the date on which an overnight appointment starts.
 - An appointment that's on none of the planner's dates gets a warning, and the pages are still saved.
 - Each line that may be on a 12-hour clock gets its own warning, even if it's on none of the dates.

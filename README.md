@@ -66,6 +66,10 @@ and `22:00-6:00` ends the next morning. WHEN is like one of these:
 
 Any repeat may end with `from`, `until` and `except`, in that order. Both ends are included.
 
+An overnight appointment has a box on each of its two dates. For `20:00-0:30`, the evening reads
+"20:00–0:30", even on the planner's last date, and the morning reads "until 0:30". The month has
+"20:00" and "–0:30". One that ends at midnight exactly reads "20:00–24:00".
+
 An appointment that starts before 13:00 and ends the next day, after 0:00, gets a warning, since
 `12:30-1:30` was probably meant as `12:30-13:30`. It's still drawn as it's written, and the pages are
 saved. No other slip of the clock is noticed: `13:00-1:00`, `12:00-0:00` and `2:00-3:00` get none.
@@ -80,7 +84,8 @@ its name, the name is listed beside the week, and on further pages if need be.
   The last Friday of a month is a Friday with no later one in that month, and every month has exactly
   one. A second Tuesday is the second by counting.
 - A date's agenda has each appointment that falls on it, the morning of each that began the night
-  before, and nothing else. An overnight appointment's two parts add up to its length.
+  before, and nothing else. An overnight appointment's two parts add up to its length, and its evening
+  carries the time when it really ends.
 
 **Proved,** about the pages. These proofs stop at a page's list of boxes, lines and labels, just
 before it's written as SVG.
@@ -113,6 +118,7 @@ shared folders, so would one that creates a page's file just as that page is sav
 - Reading the planner file, from its words to a repeat, and that a decimal comma is refused.
 - Which appointments get a warning.
 - That every name is printed in full, in its own box or in the week's list, under the right days.
+- That the times in the boxes, the lists and the months are the appointment's own.
 - That the weeks come in order, and their numbers.
 - That the scale fills the page and is the same on both halves of a week, that a box has its lane's
   full width, and that nothing is drawn over a box or a name.
@@ -125,7 +131,8 @@ shared folders, so would one that creates a page's file just as that page is sav
 - That saving never mixes two planners, even if it's cut short or two runs share a folder.
 
 test/read_back.py makes random planners, with every kind of repeat and any first weekday. It reads the
-dates, boxes, names, lists and months from the saved files, and compares them with Python's calendar.
+dates, boxes, names, times, lists and months from the saved files, and compares them with Python's
+calendar.
 
 Text is measured as Helvetica, Arial or Liberation Sans. Beyond ASCII its width is an estimate, which
 is tested to leave room for emoji and for Liberation Sans. A script that needs another font may come

@@ -1,7 +1,7 @@
 // Appointments, and what they put on each date.
 import time { Date }
 import ./calendar { DateRange }
-import ./clock { Minute, Span, minutes_per_day }
+import ./clock { Minute, Span, clock_time, minutes_per_day }
 import ./lanes
 import ./schedule { Schedule, asks_for }
 
@@ -42,13 +42,41 @@ pub fn Timing.doubtful_times(self) -> (Minute, Minute)? {
   if evening.start < 13 * 60 { (evening.start, morning.end) } else { none }
 }
 
-// The part of an appointment that's on one date.
-pub data Booking { span: Span, title: Text }
+// The part of an appointment's time that's on one date. Midnight cuts the span of an evening or a
+// morning, so a label has to come from the part and not from its span.
+pub type Part = whole(Span) | evening(Span, ends_next_day: Minute) | morning(Span)
+
+pub fn Part.span(self) -> Span {
+  match self {
+    :whole(span) | :evening(span, _) | :morning(span) => span
+  }
+}
+
+// Returns the times for a week's box or list, as in "20:00–0:30" or "until 0:30".
+pub fn Part.times(self) -> Text {
+  match self {
+    :whole(span) => "{clock_time(span.start)}–{clock_time(span.end)}"
+    :evening(span, end) => "{clock_time(span.start)}–{clock_time(end)}"
+    :morning(span) => "until {clock_time(span.end)}"
+  }
+}
+
+// Returns the one time that a month has room for, as in "20:00" or "–0:30".
+pub fn Part.short_time(self) -> Text {
+  match self {
+    :whole(span) | :evening(span, _) => clock_time(span.start)
+    :morning(span) => "–{clock_time(span.end)}"
+  }
+}
+
+pub data Booking { part: Part, title: Text }
+
+pub fn Booking.span(self) -> Span { @part.span() }
 
 // All that's on one date. The bookings are in order of their starts, and then the longest first.
 pub data Agenda { all_day: List<Text> = [], bookings: List<Booking> = [] }
 
-pub fn Agenda.spans(self) -> List<Span> { @bookings.map(booking => booking.span) }
+pub fn Agenda.spans(self) -> List<Span> { @bookings.map(booking => booking.span()) }
 
 // The names of the all-day appointments that were asked for on this date.
 pub spec fn all_day_on(appointments: [Appointment], date: Date) -> [Text] {
@@ -68,12 +96,12 @@ spec fn parts_on(appointment: Appointment, date: Date) -> [Booking] {
   started_yesterday = date.plus_days(-1) is some(yesterday) and asks_for(schedule, yesterday)
   match timing {
     :all_day => []
-    :within_day(span) => if starts_today { [Booking { span, title }] } else { [] }
+    :within_day(span) => if starts_today { [Booking { part: :whole(span), title }] } else { [] }
     :overnight(evening, morning) => (if starts_today {
-      [Booking { span: evening, title }]
+      [Booking { part: :evening(evening, morning.end), title }]
     } else {
       []
-    }) + if started_yesterday { [Booking { span: morning, title }] } else { [] }
+    }) + if started_yesterday { [Booking { part: :morning(morning), title }] } else { [] }
   }
 }
 
@@ -90,18 +118,20 @@ pub fn agenda(appointments: [Appointment], date: Date) -> Agenda {
     if schedule.falls_on(date) {
       match timing {
         :all_day => found.all_day.push(title)
-        :within_day(span) | :overnight(span, _) => found.bookings.push(Booking { span, title })
+        :within_day(span) => found.bookings.push(Booking { part: :whole(span), title })
+        :overnight(evening, morning) =>
+          found.bookings.push(Booking { part: :evening(evening, morning.end), title })
       }
     }
 
     if timing is :overnight(_, morning)
         and date.plus_days(-1) is some(day_before)
         and schedule.falls_on(day_before) {
-      found.bookings.push(Booking { span: morning, title })
+      found.bookings.push(Booking { part: :morning(morning), title })
     }
   }
 
-  found.bookings.sort_by(booking => (booking.span.start, -booking.span.end))
+  found.bookings.sort_by(booking => (booking.span().start, -booking.span().end))
   found
 }
 

@@ -2,7 +2,7 @@ import ./samples { date, with_appointments }
 
 fn on(day: Str, lines: Str) -> Text {
   found = agenda(with_appointments(lines).appointments, date(day))
-  timed = found.bookings.map(each => "{each.span.start}-{each.span.end} {each.title}")
+  timed = found.bookings.map(each => "{each.span().start}-{each.span().end} {each.title}")
   (found.all_day + timed).join(", ")
 }
 

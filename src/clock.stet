@@ -13,7 +13,4 @@ pub fn Span.minutes(self) -> Int { @end - @start }
 // Returns a time as in "9:05".
 pub fn clock_time(minute: Minute) -> Text { "{minute / 60}:{(minute % 60).zero_pad(2)}" }
 
-// Returns the span as in "9:05–10:00".
-pub fn Span.times(self) -> Text { "{clock_time(@start)}–{clock_time(@end)}" }
-
 expect clock_time(545) == "9:05" and clock_time(minutes_per_day) == "24:00"

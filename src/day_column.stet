@@ -1,5 +1,5 @@
 // Draws one day's appointments in its column of a week.
-import ./appointments { Agenda, Booking }
+import ./appointments { Agenda, Booking, Part }
 import ./boxes
 import ./clock { Span }
 import ./geometry { Rect }
@@ -8,13 +8,13 @@ import ./lettering
 import ./marks { Label, Mark, timetable }
 import ./time_scale { TimeScale }
 
-// An appointment whose whole name there was no room for. It has no span if it lasts all day.
-pub data Unnamed { span: Span?, title: Text }
+// An appointment whose whole name there was no room for. It has no part if it lasts all day.
+pub data Unnamed { part: Part?, title: Text }
 
 pub spec fn Unnamed.is_on(self, agenda: Agenda) -> Bool {
-  match @span {
+  match @part {
     none => agenda.all_day.has(@title)
-    some(span) => agenda.bookings.has(Booking { span, title: @title })
+    some(part) => agenda.bookings.has(Booking { part, title: @title })
   }
 }
 
@@ -36,7 +36,7 @@ pub spec fn shows(drawn: [Mark], agenda: Agenda, column: Rect, scale: TimeScale)
     }
     and every j in 0..agenda.bookings.size {
       every i in 0..j {
-        if lanes.overlap(agenda.bookings[i].span, agenda.bookings[j].span) {
+        if lanes.overlap(agenda.bookings[i].span(), agenda.bookings[j].span()) {
           are_side_by_side(drawn[above + i], drawn[above + j])
         }
       }
@@ -60,7 +60,7 @@ spec fn is_above_hours(mark: Mark, title: Str, column: Rect, scale: TimeScale) -
 }
 
 spec fn is_at_its_time(mark: Mark, booking: Booking, column: Rect, scale: TimeScale) -> Bool {
-  Span { start, end } = booking.span
+  Span { start, end } = booking.span()
   is_box_in(mark, column)
     and mark is :box(paint, box)
     and paint == boxes.tint(booking.title)
@@ -94,20 +94,20 @@ pub fn draw(agenda: Agenda, column: Rect, scale: TimeScale, em: Int) -> DrawnDay
       timetable(day.marks)[above.size + i] == :box(boxes.tint(agenda.bookings[i].title), placed[i])
     }
 
-    day.add_box(box, agenda.bookings[index].title, agenda.bookings[index].span, em)
+    day.add_box(box, agenda.bookings[index].title, agenda.bookings[index].part, em)
   }
 
   day
 }
 
-fn DrawnDay.add_box(edit self, box: Rect, title: Str, span: Span?, em: Int) {
+fn DrawnDay.add_box(edit self, box: Rect, title: Str, part: Part?, em: Int) {
   claim timetable(@marks) == timetable(old @marks) + [:box(boxes.tint(title), box)]
-  claim @unnamed == old @unnamed or @unnamed == old @unnamed + [Unnamed { span, title }]
+  claim @unnamed == old @unnamed or @unnamed == old @unnamed + [Unnamed { part, title }]
 
-  time = span.map(each => each.times())
+  time = part.map(each => each.times())
   drawn = boxes.draw(box, title, time, em)
   @marks.append(drawn.marks)
-  if not drawn.is_named { @unnamed.push(Unnamed { span, title }) }
+  if not drawn.is_named { @unnamed.push(Unnamed { part, title }) }
 }
 
 spec fn is_in_band(mark: Mark, title: Str, band: Rect) -> Bool {
@@ -124,7 +124,7 @@ fn DrawnDay.add_all_day(edit self, titles: [Text], band: Rect, em: Int) {
 
   claim timetable(@marks).size == boxed_count(titles.size)
   claim every i, mark in timetable(@marks) { is_in_band(mark, titles[i], band) }
-  claim every each in @unnamed { each.span is none and titles.has(each.title) }
+  claim every each in @unnamed { each.part is none and titles.has(each.title) }
 
   rows = min(titles.size, all_day_rows)
   shown = if titles.size > rows { rows - 1 } else { rows }
@@ -139,7 +139,7 @@ fn DrawnDay.add_all_day(edit self, titles: [Text], band: Rect, em: Int) {
 
   if shown == titles.size { return }
 
-  for title in titles[shown..] { @unnamed.push(Unnamed { span: none, title }) }
+  for title in titles[shown..] { @unnamed.push(Unnamed { part: none, title }) }
   @marks.push(:label(Label {
     role: :caption,
     text: "+{titles.size - shown}",

@@ -1,7 +1,7 @@
 // Lists the appointments whose boxes are too small for their names. The list begins in a week's
 // column for notes, and goes on to pages of its own if it has to.
+import ./appointments { Part }
 import ./calendar { Weekday }
-import ./clock { Span }
 import ./day_column { Unnamed }
 import ./geometry { Rect }
 import ./lettering
@@ -11,7 +11,7 @@ pub data Line { role: Role, text: Text } where role is :time | :listed | :captio
 
 pub data Listing { beside_week: List<Line>, further_pages: List<List<Line>> }
 
-// An appointment is listed once, with all of the days on which it has the same time.
+// An appointment is listed once, with all of the days on which its times read the same.
 pub type Entries { weekdays: Map<Unnamed, List<Weekday>> }
 
 pub spec fn Entries.has(self, appointment: Unnamed, weekday: Weekday) -> Bool {
@@ -39,8 +39,8 @@ fn wrapped(role: Role, text: Str, area: Rect, em: Int) -> List<Line> {
 }
 
 // If the two times need more than a line, a space after the dash lets them break there.
-fn times(span: Span, area: Rect, em: Int) -> Text {
-  text = span.times()
+fn times(part: Part, area: Rect, em: Int) -> Text {
+  text = part.times()
   if lettering.words_fit(text, text_size(em), area.width()) {
     text
   } else {
@@ -57,7 +57,7 @@ fn Entries.paragraphs(self, area: Rect, em: Int) -> List<List<Line>> {
       weekdays.map(day => day.short_title()).join(" ")
     }
 
-    time = if appointment.span is some(span) { times(span, area, em) } else { "all day" }
+    time = if appointment.part is some(part) { times(part, area, em) } else { "all day" }
     wrapped(:time, "{days} {time}", area, em) + wrapped(:listed, appointment.title, area, em)
   })
 }

@@ -4,7 +4,6 @@ import ./appointments { Agenda }
 import ./binder { Side }
 import ./boxes
 import ./calendar { Column, Week, Weekday, month_name }
-import ./clock { clock_time }
 import ./frame { Frame }
 import ./geometry { Rect }
 import ./grid { Grid }
@@ -83,7 +82,7 @@ fn day_cell(date: Date, agenda: Agenda, cell: Rect, em: Int) -> List<Mark> {
 
   // Each is a title, and the text to show for it.
   entries = agenda.all_day.map(title => (title, title))
-    + agenda.bookings.map(each => (each.title, "{clock_time(each.span.start)} {each.title}"))
+    + agenda.bookings.map(each => (each.title, "{each.part.short_time()} {each.title}"))
   area = Rect { ..cell.grown(-em / 5), top: cell.top + em * 19 / 10 }
   (size, row_height) = (em * 17 / 20, em * 5 / 4)
   rows = area.height() / row_height

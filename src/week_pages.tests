@@ -1,3 +1,4 @@
+import ./appointments { Part }
 import ./binder { Binder }
 import ./geometry { mm }
 import ./inspect { appointment_boxes, labels, strays, texts }
@@ -102,18 +103,19 @@ test "on the narrowest page, the list breaks a time after its dash" {
 
 test "on any page, the list keeps each weekday and each time on one line" (
   wider: u16,
-  span: Span,
+  part: Part,
   days: List<Weekday>,
 ) {
   narrowest = binders[0]
   paper = Binder { ..narrowest, width: narrowest.width + Int(wider), height: each(63, 400) * mm }
   layout = Layout(Planner { ..year_2027, binder: paper }, week_with("2027-03-31"), :left).grid
   var entries = Entries()
-  for day in days { entries.add(Unnamed { span, title: "Tea" }, day) }
+  for day in days { entries.add(Unnamed { part, title: "Tea" }, day) }
 
   listed = entries.lay_out(layout.notes(), layout.frame.body(), layout.frame.em)
   whole = Weekday.all.map(day => "{day.short_title()}")
-    + ["Daily", clock.clock_time(span.start), clock.clock_time(span.end)]
+    + ["Daily"]
+    + part.times().replace("–", " ").words().map(word => "{word}")
   for line in listed.beside_week.filter(each => each.role == :time) {
     expect line.text.replace("–", " ").words().all(word => whole.has(word))
   }

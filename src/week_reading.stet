@@ -39,7 +39,7 @@ spec fn Layout.shows_column(
 
 spec fn is_covered(found: Agenda, scale: TimeScale) -> Bool {
   every booking in found.bookings {
-    scale.hours.start <= booking.span.start and booking.span.end <= scale.hours.end
+    scale.hours.start <= booking.span().start and booking.span().end <= scale.hours.end
   }
 }
 
