@@ -68,7 +68,8 @@ Any repeat may end with `from`, `until` and `except`, in that order. Both ends a
 
 An overnight appointment has a box on each of its two dates. For `20:00-0:30`, the evening reads
 "20:00–0:30", even on the planner's last date, and the morning reads "until 0:30". The month has
-"20:00" and "–0:30". One that ends at midnight exactly reads "20:00–24:00".
+"20:00" and "–0:30". One that ends at midnight exactly reads "20:00–24:00". As for any
+appointment, a box that only has room for the name leaves the times out.
 
 An appointment that starts before 13:00 and ends the next day, after 0:00, gets a warning, since
 `12:30-1:30` was probably meant as `12:30-13:30`. It's still drawn as it's written, and the pages are

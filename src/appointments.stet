@@ -47,6 +47,9 @@ pub fn Timing.doubtful_times(self) -> (Minute, Minute)? {
 pub type Part = whole(Span) | evening(Span, ends_next_day: Minute) | morning(Span)
 
 pub fn Part.span(self) -> Span {
+  // The claims about boxes go by this too, so they couldn't notice a slip in it.
+  claim self is :whole(span) | :evening(span, _) | :morning(span) and result == span
+
   match self {
     :whole(span) | :evening(span, _) | :morning(span) => span
   }
