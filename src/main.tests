@@ -1,6 +1,7 @@
 // These tests run the real main on a simulated machine.
 import sim
 import server/scenarios { CommandResult, check_concurrent, read_file, run_command, write_file }
+import ./samples { MinuteOfDay, written }
 
 const paper = "page: 95 x 171 mm\nholes: 22, 149 mm\nhole inset: 6 mm\n"
 const saved_six = "Saved 6 pages. Print them at actual size, on both sides.\n"
@@ -260,10 +261,7 @@ test "each such line gets one, in the file's order and before the other warnings
   })
 }
 
-type MinuteOfDay = Int where 0 <= it < 24 * 60
 type MinuteOfHour = Int where 0 <= it < 60
-
-fn written(minute: Int) -> Text { "{minute / 60}:{(minute % 60).zero_pad(2)}" }
 
 // Returns the warnings for appointments at these times, which are named by their positions.
 fn warnings_for(times: [(Int, Int)]) -> Text {

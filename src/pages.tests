@@ -1,7 +1,7 @@
 import ./binder { Binder }
 import ./geometry { mm }
 import ./inspect { strays, texts }
-import ./samples { binders, dates, personal, with_appointments }
+import ./samples { MinuteOfDay, binders, dates, personal, with_appointments, written }
 
 fn draw_all(planner: Planner) -> List<List<Mark>> {
   pages = plan(planner)
@@ -56,10 +56,6 @@ test "any page that's accepted keeps its marks in the writing area" (wider: u8, 
     range: dates("2027-12-29", "2028-01-02"),
   })
 }
-
-type MinuteOfDay = Int where 0 <= it < 24 * 60
-
-fn written(minute: Int) -> Text { "{minute / 60}:{(minute % 60).zero_pad(2)}" }
 
 // A time is a start if it's before a dash or a name, and an end if it's after a dash or "until".
 test "no label on any page has a start or an end that the appointment doesn't have" (

@@ -13,6 +13,11 @@ pub fn dates(first: Str, last: Str) -> DateRange {
   DateRange { first: date(first), last: date(last) }
 }
 
+pub type MinuteOfDay = Int where 0 <= it < 24 * 60
+
+// Returns a time as a planner file has it.
+pub fn written(minute: Int) -> Text { "{minute / 60}:{(minute % 60).zero_pad(2)}" }
+
 pub const personal = Binder {
   width: 95 * mm,
   height: 171 * mm,
