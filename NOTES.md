@@ -7,13 +7,17 @@ None.
 1. Every date in my range is on the weekly pages exactly once, under its correct weekday.
 2. The two halves of a week, or of a month, always face each other.
 3. Appointments that overlap in time never share a lane.
-4. No writing space touches a hole, on either side of a sheet.
+4. No writing space touches a hole, on either side of a leaf.
 5. Each appointment is drawn at its time, and as tall as it is long.
 6. An appointment is there on every day that I asked for and no other, and I can read its name.
 7. Making a planner never destroys a file of mine, or leaves old pages among the new ones. The one
    exception is an edit that's saved in the instant before its page is removed, which may be lost.
 8. A number that I wrote with a decimal comma never becomes two holes.
 9. No label says that an appointment starts or ends at a time when it doesn't.
+10. Each page is on the sheets exactly once, and each even page is exactly behind the page before it,
+    holes on holes.
+11. Cut and piled up, the leaves are in order, so a week's halves still face each other.
+12. No page on a sheet is scaled or overlaps another, and no writing space lies in my printer's margin.
 
 ## Other rules
 - A month's spread comes just before the first week that has one of its dates. A week that's in two
@@ -21,7 +25,7 @@ None.
 - A week has three days on the left page and four on the right. Days outside the range are shaded and
   have no date, in months too.
 - A week's number is the ISO 8601 number of its Thursday, whichever day it starts on.
-- With no title, page 1 is a note page. A note page also fills the back of the last sheet.
+- With no title, page 1 is a note page. A note page also fills the back of the last leaf.
 - Appointments that only touch, such as 9:00-10:00 and 10:00-11:00, don't overlap.
 - An appointment can't start and end at the same time, and working hours can't pass midnight.
 - Times are those on the wall, so a change of the clocks doesn't change a box's height.
@@ -42,6 +46,17 @@ None.
 - Holes may overlap, as two circles may stand for a slot.
 - A binder is refused if a hole breaks the top or the bottom edge, or less than 40 x 55 mm is left to
   write on. A hole may break the bound edge, as the slots for discs do. No length is over 10 m.
+- A sheet's grid has as many columns and rows as stay on the sheet and leave, at each edge, a border
+  that with `margin` is at least `printer margin`. The sheet is portrait unless landscape holds more,
+  and a square one counts as portrait.
+- The fewest sheets are used. The first place gets the first leaves, one on each sheet, and the next
+  place goes on from there. So whole places may be blank, and they still get their cut marks.
+- A cut mark is up to 4 mm long, and stops up to 1 mm short of the pages, or less in a narrow border.
+  It starts where the printer can reach, and may run on into the printer's margin.
+- A `printer margin` that isn't a length is a mistake, even without `sheet`. The message for a line
+  that isn't understood lists every setting, these two included.
+- `sheets.html` counts as a page in rule 7 and in the rules below, with or without `sheet`. It's saved
+  last, so it's only there if all of its pages were saved.
 - A run removes the earlier pages before it saves its own, so one that's cut short leaves pages
   missing. It changes nothing if a file that it didn't write is named like a page, in any case of
   letters. That includes a link, and a page that I've changed, or copied or renamed to another number.
