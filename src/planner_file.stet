@@ -7,21 +7,30 @@ import ./clock { Span }
 import ./geometry { Length, in_mm, mm }
 import ./planner { Planner }
 import ./schedule_words
+import ./sheet { Sheet }
 import ./values { Mistake, expected }
 
 // `line` is none if no one line is at fault.
 pub data Invalid { line: Int?, message: Text }
 
-table Setting   | label: Str {
-  title         | "title"
-  dates         | "dates"
-  page          | "page"
-  holes         | "holes"
-  hole_diameter | "hole diameter"
-  hole_inset    | "hole inset"
-  margin        | "margin"
-  hours         | "hours"
-  week_starts   | "week starts"
+table Setting    | label: Str {
+  title          | "title"
+  dates          | "dates"
+  page           | "page"
+  holes          | "holes"
+  hole_diameter  | "hole diameter"
+  hole_inset     | "hole inset"
+  margin         | "margin"
+  hours          | "hours"
+  week_starts    | "week starts"
+  sheet          | "sheet"
+  printer_margin | "printer margin"
+}
+
+table NamedSheet | width: Length | height: Length {
+  a3             | 297 * mm      | 420 * mm
+  a4             | 210 * mm      | 297 * mm
+  letter         | 215_900       | 279_400
 }
 
 // What the lines have said so far.
@@ -36,6 +45,8 @@ type Draft {
   margin: Length = 5 * mm,
   working_hours: Span = Span { start: 8 * 60, end: 18 * 60 },
   first_weekday: Weekday = :monday,
+  sheet_size: (Length, Length)? = none,
+  printer_margin: Length = 5 * mm,
   appointments: List<Appointment> = [],
 }
 
@@ -82,6 +93,8 @@ fn Draft.set(edit self, setting: Setting, value: Str) {
     :margin => @margin = values.length(value)
     :hours => @working_hours = working_hours(value)
     :week_starts => @first_weekday = values.weekday(value)
+    :sheet => @sheet_size = sheet_size(value)
+    :printer_margin => @printer_margin = values.length(value)
   }
 }
 
@@ -97,6 +110,14 @@ fn page_size(text: Str) -> (Length, Length) {
   [width, height] = values.lengths(text.replace("×", "x"), "x")
     else fail expected("a width and a height, such as 95 x 171 mm", text)
   (width, height)
+}
+
+fn sheet_size(text: Str) -> (Length, Length) {
+  if not text[0].is_letter() { return page_size(text) }
+
+  named = NamedSheet.from_name(text.lower_ascii())
+    else fail expected("A3, A4, Letter or a size such as 210 x 297 mm", text)
+  (named.width, named.height)
 }
 
 // A comma between two digits could be a decimal comma or divide two holes, so it's refused.
@@ -173,7 +194,23 @@ fn Draft.finish(self) -> Planner {
     first_weekday: @first_weekday,
     working_hours: @working_hours,
     appointments: @appointments,
+    sheet: @sheet_for(paper),
   }
+}
+
+fn Draft.sheet_for(self, paper: Binder) -> Sheet? {
+  size = try @sheet_size
+  if sheet.fit(paper, size, @printer_margin) is some(fitted) { return fitted }
+
+  fail Invalid { line: @lines.get(:sheet), message: too_large(paper, size, @printer_margin) }
+}
+
+fn too_large(paper: Binder, size: (Length, Length), printer_margin: Length) -> Text {
+  across = sheet.room(size.0, paper, printer_margin)
+  down = sheet.room(size.1, paper, printer_margin)
+  "the page doesn't fit: it's {in_mm(paper.width)} x {in_mm(paper.height)} mm, and a sheet of "
+    + "{in_mm(size.0)} x {in_mm(size.1)} mm with a printer margin of {in_mm(printer_margin)} mm "
+    + "has room for {in_mm(across)} x {in_mm(down)} mm"
 }
 
 fn too_small(paper: Binder) -> Text {

@@ -54,6 +54,33 @@ test "a binder that can't work is refused" {
     == "2: the holes and margins leave 35 x 111 mm to write on, and a week needs 40 x 55 mm"
 }
 
+test "a sheet has a name in any case of letters, or a size either way round" {
+  (written, short, long) = each(
+    ("A3", 297_000, 420_000),
+    ("a4", 210_000, 297_000),
+    ("LETTER", 215_900, 279_400),
+    ("8.5 x 11 in", 215_900, 279_400),
+    ("29.7 × 21 cm", 210_000, 297_000),
+  )
+  found = parse("Sheet: {written}\n{required}").sheet else panic("there's no sheet")
+  expect min(found.width, found.height) == short and max(found.width, found.height) == long
+  expect found.printer_margin == 5 * mm
+}
+
+test "a printer margin has no effect without a sheet" {
+  expect parse(required + "printer margin: 900 mm") == parse(required)
+  expect parse(required + "printer margin: 1 cm\nsheet: A4").sheet?.printer_margin == 10 * mm
+}
+
+test "a sheet that's unknown or too small is refused" {
+  expect refusal("sheet: Legal")
+    == "1: expected A3, A4, Letter or a size such as 210 x 297 mm, but found 'Legal'"
+  expect refusal("sheet: 210 x 297") == "1: expected mm, cm or in at the end, but found '210 x 297'"
+  expect refusal("sheet: 100 x 180 mm\n{required}printer margin: 8 mm")
+    == "1: the page doesn't fit: it's 95 x 171 mm, and a sheet of 100 x 180 mm "
+      + "with a printer margin of 8 mm has room for 94 x 174 mm"
+}
+
 test "an appointment's name may have any sign in it" {
   found = parse(required + "every  day|All Day|  Call:\tAnn | #2 ")
   expect found.appointments.map(each => (each.timing, each.title)) == [(:all_day, "Call: Ann | #2")]
@@ -74,6 +101,7 @@ test "a damaged file is read or refused" (position: u16, new_byte: u8?) {
     required,
     "hours: 8:00-18:00\nlast Fri of May, Jun from 2027-01-01 except 2027-05-28 | 22:00-6:00 | A\n",
     "every 2 weeks from 2027-01-05 until 2027-06-01 | all day | B\n",
+    "sheet: 210 x 297 mm\nprinter margin: 6 mm\n",
   ])
   index = Int(position) % input.size
   if new_byte is some(byte) { input[index] = byte } else { input.truncate(index) }
@@ -118,6 +146,9 @@ test "no other length is misread for its decimal comma" (whole: Whole, tenths: T
     "hole inset: N mm",
     "hole diameter: N mm",
     "margin: N mm",
+    "sheet: N x 400 mm",
+    "sheet: 400 x N mm",
+    "printer margin: N mm",
   )
   expect refusal(line.replace("N", "{whole},{tenths}")).starts_with("1: expected ")
 }

@@ -3,7 +3,7 @@ import time { Date }
 import ./binder { Binder }
 import ./calendar { DateRange }
 import ./clock { Span }
-import ./geometry { mm }
+import ./geometry { Length, mm }
 import ./planner { Planner }
 import ./planner_file
 
@@ -26,6 +26,8 @@ pub const personal = Binder {
   hole_inset: 6 * mm,
   margin: 4 * mm,
 }
+
+pub const a4: (Length, Length) = (210 * mm, 297 * mm)
 
 // The smallest page that's accepted, two thin ones, and larger ones up to the largest.
 pub const binders: List<Binder> = [
