@@ -76,7 +76,7 @@ proof fn distance_is_at_least(across: Int, down: Int, least: Int) {
   claim square(across) + square(down) >= square(least)
 }
 
-// A sheet's two sides mirror each other, so a hole that's punched from the front is where the back
+// A leaf's two sides mirror each other, so a hole that's punched from the front is where the back
 // expects it.
 pub proof fn sides_are_mirrored(binder: Binder) {
   claim binder.hole_x(:right) == binder.hole_inset

@@ -141,7 +141,7 @@ pub fn plan(
     week = Week { start: week.start + 7 }
   }
 
-  book.turn_to(:right)  // The last sheet has a back too.
+  book.turn_to(:right)  // The last leaf has a back too.
   prove every date: Date {
     columns_with(book.pages, range, date) == if range.has(date) { 1 } else { 0 }
   } by {

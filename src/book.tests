@@ -12,7 +12,7 @@ fn outline(book: Book) -> Text {
     .join(", ")
 }
 
-test "note pages keep the first spread whole and finish the last sheet" {
+test "note pages keep the first spread whole and finish the last leaf" {
   expect outline(plan(dates("2027-01-06", "2027-01-06"), :monday, none, _ => []))
     == "notes, 2027-01 left, 2027-01 right, W1 left, W1 right, notes"
 }

@@ -6,6 +6,7 @@ import ./clock { Span }
 import ./geometry { Length, mm }
 import ./planner { Planner }
 import ./planner_file
+import ./sheet { Sheet }
 
 pub fn date(text: Str) -> Date { Date.parse(text) else panic("that isn't a date") }
 
@@ -28,6 +29,8 @@ pub const personal = Binder {
 }
 
 pub const a4: (Length, Length) = (210 * mm, 297 * mm)
+
+pub fn a4_for(paper: Binder) -> Sheet { sheet.fit(paper, a4, 5 * mm) else panic("it doesn't fit") }
 
 // The smallest page that's accepted, two thin ones, and larger ones up to the largest.
 pub const binders: List<Binder> = [

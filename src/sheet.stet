@@ -1,6 +1,8 @@
 // A sheet of the printer's paper, and the grid of places for pages on it.
 import ./binder { Binder }
-import ./geometry { Length }
+import ./geometry { Length, Rect }
+
+pub type Face = front | back
 
 pub type Sheet {
   pub readonly width: Length,
@@ -40,3 +42,26 @@ fn fill(binder: Binder, width: Length, height: Length, printer_margin: Length) -
 pub fn Sheet.places(self) -> Int { @columns * @rows }
 
 pub fn Sheet.is_landscape(self) -> Bool { @width > @height }
+
+// Returns what the places cover on the front. If the border doesn't halve, the odd micrometer goes
+// to the right or the bottom.
+pub fn Sheet.grid(self) -> Rect {
+  (width, height) = (@columns * @binder.width, @rows * @binder.height)
+  (left, top) = ((@width - width) / 2, (@height - height) / 2)
+  Rect { left, top, right: left + width, bottom: top + height }
+}
+
+// Returns where a place is, for someone who's looking at this face. The front's places run left to
+// right and then down, and a sheet turns over from left to right.
+pub fn Sheet.area(self, place: Size, face: Face) -> Rect {
+  require place < @places()
+
+  from_left = @grid().left + place % @columns * @binder.width
+  top = @grid().top + place / @columns * @binder.height
+  left = match face {
+    :front => from_left
+    :back => @width - from_left - @binder.width
+  }
+
+  Rect { left, top, right: left + @binder.width, bottom: top + @binder.height }
+}

@@ -1,5 +1,5 @@
 import ./geometry { mm }
-import ./samples { a4, personal }
+import ./samples { a4, a4_for, personal }
 
 const a5 = Binder { ..personal, width: 148 * mm, height: 210 * mm, margin: 5 * mm }
 
@@ -32,4 +32,11 @@ test "a page stays on the sheet, however wide its margin is" {
 test "nothing fits on no paper, or in a printer that reaches none of it" {
   expect shape(personal, (0, 0), 0) == "none"
   expect shape(personal, a4, 10_000 * mm) == "none"
+}
+
+test "the grid is centered, and a place's back is right behind it" {
+  sheet = a4_for(Binder { ..personal, width: 95_001 })
+  expect sheet.grid() == Rect { left: 5998, top: 19_500, right: 291_001, bottom: 190_500 }
+  expect sheet.area(0, :front) == Rect { ..sheet.grid(), right: 100_999 }
+  expect sheet.area(0, :back) == Rect { ..sheet.grid(), left: 196_001, right: 291_002 }
 }
