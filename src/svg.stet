@@ -15,19 +15,45 @@ const pen_allowance = 200
 // reach a hole. Outside it are only guides for cutting and punching.
 pub fn page(paper: Binder, side: Side, marks: [Mark]) -> Text {
   (width, height) = (in_mm(paper.width), in_mm(paper.height))
-  clip = paper.writing_area(side).grown(pen_allowance)
-  holes = paper.holes.map(y => hole(paper, side, y))
   document: Html = """
     <svg xmlns="http://www.w3.org/2000/svg" width="{width}mm" height="{height}mm" viewBox="0 0 {width} {height}">
-    <desc>{signature}</desc>
-    <rect class="paper" width="{width}" height="{height}" fill="#fff" stroke="#bcc4cd" stroke-width="0.2"/>
-    {holes}<clipPath id="writing-area"><rect x="{in_mm(clip.left)}" y="{in_mm(clip.top)}" width="{in_mm(clip.width())}" height="{in_mm(clip.height())}"/></clipPath>
+    {guides(paper, side)}<clipPath id="writing-area">{clip(paper, side)}</clipPath>
     <g clip-path="url(#writing-area)" font-family="Helvetica, Arial, 'Liberation Sans', sans-serif" text-rendering="geometricPrecision">
     {marks.map(element)}</g>
     </svg>
 
     """
   document.xml()
+}
+
+// Returns the same drawing as `page`, to go at (x, y) in a larger one. An id is for a whole
+// document, so the page's number keeps it from being clipped to another page's writing area.
+pub fn nested_page(paper: Binder, side: Side, marks: [Mark], number: Int, x: Int, y: Int) -> Html {
+  (width, height) = (in_mm(paper.width), in_mm(paper.height))
+  """
+    <svg x="{in_mm(x)}" y="{in_mm(y)}" width="{width}" height="{height}" viewBox="0 0 {width} {height}">
+    {guides(paper, side)}<clipPath id="writing-area-{number}">{clip(paper, side)}</clipPath>
+    <g clip-path="url(#writing-area-{number})" font-family="Helvetica, Arial, 'Liberation Sans', sans-serif" text-rendering="geometricPrecision">
+    {marks.map(element)}</g>
+    </svg>
+
+    """
+}
+
+fn guides(paper: Binder, side: Side) -> Html {
+  holes = paper.holes.map(y => hole(paper, side, y))
+  """
+    <desc>{signature}</desc>
+    <rect class="paper" width="{in_mm(paper.width)}" height="{in_mm(paper.height)}" fill="#fff" stroke="#bcc4cd" stroke-width="0.2"/>
+    {holes}
+    """
+}
+
+fn clip(paper: Binder, side: Side) -> Html {
+  area = paper.writing_area(side).grown(pen_allowance)
+  """
+    <rect x="{in_mm(area.left)}" y="{in_mm(area.top)}" width="{in_mm(area.width())}" height="{in_mm(area.height())}"/>
+    """
 }
 
 fn hole(paper: Binder, side: Side, y: Int) -> Html {

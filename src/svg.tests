@@ -23,3 +23,14 @@ test "turned text is rotated about its anchor" {
   expect page(personal, :right, [:label(Label { ..label, is_turned: true })])
     .contains(`transform="rotate(-90 1.5 3)"`)
 }
+
+test "a nested page is the same drawing, with a clip of its own" (label: Label) {
+  (side, marks) = (each(Side.all), [Mark.label(label)])
+  nested = nested_page(personal, side, marks, 7, 6000, 19_500).xml()
+  (tag, drawing) = nested.cut('\n')
+  expect tag == `<svg x="6" y="19.5" width="95" height="171" viewBox="0 0 95 171">`
+  renamed = page(personal, side, marks)
+    .replace(`<clipPath id="writing-area`, `<clipPath id="writing-area-7`)
+    .replace(`<g clip-path="url(#writing-area`, `<g clip-path="url(#writing-area-7`)
+  expect drawing == renamed.cut('\n').1
+}

@@ -1,0 +1,57 @@
+// Writes a stack of sheets as one HTML file, which a browser prints a side at a time.
+import markup
+import ./book
+import ./geometry { in_mm }
+import ./marks { Mark }
+import ./sheet { Face, Sheet }
+import ./stack { Placed, Stack }
+import ./svg
+
+// `draw` returns the marks of the page at an index.
+pub fn document(stack: Stack, draw: fn(Size) -> List<Mark>) -> Text {
+  var html = head(stack.sheet)
+  for number in 0..stack.sheet_count() {
+    for face in Face.all {
+      // `xml` replaces the characters that a page's own file can't have, so the two look alike.
+      html.add(side(stack.sheet, face, stack.pages_on(number, face), draw).xml())
+    }
+  }
+
+  html.add("</body>\n</html>\n")
+  html
+}
+
+// This is Text because an Html's style can't have a number in it. Nothing but lengths goes in.
+fn head(sheet: Sheet) -> Text {
+  (width, height) = (in_mm(sheet.width), in_mm(sheet.height))
+  """
+    <!doctype html>
+    <html>
+    <head>
+    <meta charset="utf-8">
+    <title>Planner sheets</title>
+    <style>
+    @page \{ size: {width}mm {height}mm; margin: 0 }
+    body \{ margin: 0 }
+    body > svg \{ display: block }
+    body > svg + svg \{ break-before: page }
+    </style>
+    </head>
+    <body>
+
+    """
+}
+
+fn side(sheet: Sheet, face: Face, pages: [Placed], draw: fn(Size) -> List<Mark>) -> Html {
+  (width, height) = (in_mm(sheet.width), in_mm(sheet.height))
+  drawings = pages.map(page => {
+    (index, area) = (page.index, page.area)
+    svg.nested_page(sheet.binder, book.side_at(index), draw(index), index + 1, area.left, area.top)
+  })
+
+  """
+    <svg class="{face.name}" width="{width}mm" height="{height}mm" viewBox="0 0 {width} {height}">
+    {drawings}</svg>
+
+    """
+}
