@@ -1,4 +1,5 @@
-// Saves the pages in a folder, in place of any from an earlier run.
+// Saves the pages in a folder, in place of any from an earlier run. The file of sheets is looked
+// after just as a page is, so it counts as one here.
 import io
 import ./seal
 import ./svg
@@ -11,6 +12,8 @@ pub table Objection | message: Str {
 
 pub data ForeignFile { name: Text, objection: Objection }
 
+const sheets_name = "sheets.html"
+
 // The numbers are padded to one width, so that the names sort in the pages' order.
 fn page_name(number: Int, count: Int) -> Text {
   "page-{number.zero_pad(max(3, "{count}".size))}.svg"
@@ -19,6 +22,8 @@ fn page_name(number: Int, count: Int) -> Text {
 // Many disks ignore case, so a name in capitals could be in a page's way too.
 fn is_page_name(name: Str) -> Bool {
   lower = name.lower_ascii()
+  if lower == sheets_name { return true }
+
   number = lower.strip_prefix("page-")?.strip_suffix(".svg") else return false
   number.size >= 3 and number.bytes.all(byte => byte.is_digit())
 }
@@ -77,8 +82,8 @@ fn earlier_pages(folder: Path) -> List<Text> {
   names
 }
 
-// Saves `count` pages. `page` returns the one at an index.
-pub fn save(folder: Path, count: Size, page: fn(Size) -> Text) {
+// Saves `count` pages, and then any sheets. `page` returns the one at an index.
+pub fn save(folder: Path, count: Size, sheets: Str?, page: fn(Size) -> Text) {
   // A file is only removed if it was read, and had the seal for its name and its contents.
   claim before io.remove(path, _) {
     any name: Text {
@@ -113,9 +118,13 @@ pub fn save(folder: Path, count: Size, page: fn(Size) -> Text) {
     name = page_name(index + 1, count)
     io.save_new(page_path(folder, name), seal.sealed(name, page(index)))
   }
+
+  if sheets is some(html) {
+    io.save_new(page_path(folder, sheets_name), seal.sealed(sheets_name, html))
+  }
 }
 
 expect page_name(7, 132) == "page-007.svg" and page_name(7, 1000) == "page-0007.svg"
 
 expect is_page_name("page-0007.svg")
-  and not ["page-7.svg", "page-one.svg", "page-007.svg~"].any(is_page_name)
+  and not ["page-7.svg", "page-one.svg", "page-007.svg~", "my sheets.html"].any(is_page_name)

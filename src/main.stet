@@ -11,11 +11,12 @@ import ./folder
 import ./pages
 import ./planner { Planner }
 import ./planner_file
+import ./stack { Stack }
 
 // So the claims of `folder.save` cover all that's done to anyone's files.
 claim never uses files except [files.read, folder.save]
 
-// Rules dated planner pages for a ring binder, as numbered SVG files.
+// Rules dated planner pages for a ring binder, as numbered SVG files and as sheets to print.
 data Options {
   file: cli.File,  // describes the binder, the dates and the appointments
   out: cli.File,   // the folder to save the pages in
@@ -41,6 +42,20 @@ fn print_warnings(planner: Planner) {
   }
 }
 
+fn counted(count: Int, noun: Str) -> Text {
+  if count == 1 { "1 {noun}" } else { "{count} {noun}s" }
+}
+
+fn print_summary(page_count: Int, sheets: Stack?) {
+  stack = sheets
+    else return Console.print("Saved {page_count} pages. Print them at actual size, on both sides.")
+
+  edge = if stack.sheet.is_landscape() { "short" } else { "long" }
+  (used, places) = (counted(stack.sheet_count(), "sheet"), counted(stack.sheet.places(), "page"))
+  Console.print("Saved {page_count} pages, and sheets.html with {used}, {places} to a side.")
+  Console.print("Print it at actual size, on both sides, turning over on the {edge} edge.")
+}
+
 fn main() -> u8 {
   options = cli.read<Options>("planner") catch e { return cli.report(e) }
   text = io.read_text(options.file.path()) catch e { return report(2, e.unquoted()) }
@@ -52,9 +67,12 @@ fn main() -> u8 {
   print_warnings(planner)
 
   book = pages.plan(planner)
+  sheets = pages.on_sheets(planner, book)
+  html = sheets.map(stack => pages.to_html(planner, book, stack))
   folder.save(
     options.out.path(),
     book.pages.size,
+    html,
     index => pages.to_svg(planner, book, index),
   ) catch e {
     reason = match e {
@@ -66,6 +84,6 @@ fn main() -> u8 {
     return report(3, "couldn't save the pages: {reason}")
   }
 
-  Console.print("Saved {book.pages.size} pages. Print them at actual size, on both sides.")
+  print_summary(book.pages.size, sheets)
   0
 }

@@ -16,7 +16,12 @@ fn with_tool(scene: fn()) {
   scenarios.run(
     main,
     autostart: false,
-    files: [("week.txt", one_week), ("june.txt", two_weeks)],
+    files: [
+      ("week.txt", one_week),
+      ("june.txt", two_weeks),
+      ("week-a4.txt", "{one_week}sheet: A4"),
+      ("june-a4.txt", "{two_weeks}sheet: A4"),
+    ],
     scene,
   )
 }
@@ -328,5 +333,132 @@ test "overnight appointments are saved with their real times, on the last date t
     expect not pages.contains("24:00")
       and not pages.contains(">0:00")
       and not pages.contains(" 0:00")
+  })
+}
+
+const personal_paper = "page: 95 x 171 mm\nholes: {six_holes}\nhole inset: 6 mm\n"
+const in_march = "dates: 2027-03-01 to 2027-03-07\nhole inset: 6 mm\n"
+
+test "with a sheet, it says how many there are and how to turn them over" with scenarios {
+  with_tool(() => {
+    (file, pages, sheets, edge) = each(
+      (
+        "dates: 2027\n{personal_paper}sheet: A4\nlast Friday of each month | 15:00-17:00 | Accounts",
+        132,
+        "22 sheets, 3 pages",
+        "short",
+      ),
+      (
+        "dates: 2027\npage: 81 x 120 mm\nholes: 12.5, 31.5, 50.5, 69.5, 88.5, 107.5 mm\n"
+          + "hole inset: 6 mm\nsheet: a4",
+        132,
+        "17 sheets, 4 pages",
+        "long",
+      ),
+      (
+        "{in_march}page: 5.5 x 8.5 in\nholes: 1.5, 4.25, 7 in\nsheet: Letter",
+        6,
+        "2 sheets, 2 pages",
+        "short",
+      ),
+      (
+        "{in_march}page: 148 x 210 mm\nholes: 65, 145 mm\nsheet: A4\nmargin: 4.9 mm",
+        6,
+        "3 sheets, 1 page",
+        "long",
+      ),
+      (
+        first_week_of_march(six_holes, "sheet: 29.7 x 21 cm\nprinter margin: 11 mm"),
+        6,
+        "1 sheet, 3 pages",
+        "short",
+      ),
+      (
+        first_week_of_march(six_holes, "sheet: 29.7 x 21 cm\nprinter margin: 11.1 mm"),
+        6,
+        "2 sheets, 2 pages",
+        "long",
+      ),
+      (first_week_of_march(six_holes, "sheet: A3"), 6, "1 sheet, 6 pages", "long"),
+    )
+    write_file("p.txt", file)
+    expect run_command("p.txt --out pages") == CommandResult {
+      stdout: "Saved {pages} pages, and sheets.html with {sheets} to a side.\n"
+        + "Print it at actual size, on both sides, turning over on the {edge} edge.\n",
+    }
+
+    expect saved("pages/sheets.html").count(`class="paper"`) == pages
+  })
+}
+
+test "if no page fits, nothing is saved or removed" with scenarios {
+  with_tool(() => {
+    expect run_command("june-a4.txt -o pages").exit_code == 0
+    before = (eight_pages(), saved("pages/sheets.html"))
+    write_file("p.txt", "{in_march}page: 210 x 297 mm\nholes: 108.5, 188.5 mm\nsheet: Letter\n")
+    expect run_command("p.txt -o pages") == CommandResult {
+      exit_code: 1,
+      stderr: "planner: p.txt:5: the page doesn't fit: it's 210 x 297 mm, and a sheet of "
+        + "215.9 x 279.4 mm with a printer margin of 5 mm has room for 215.9 x 279.4 mm\n",
+    }
+
+    expect (eight_pages(), saved("pages/sheets.html")) == before
+  })
+}
+
+test "earlier sheets are replaced, or removed, and the pages are the same either way"
+    with scenarios {
+  with_tool(() => {
+    expect run_command("june-a4.txt -o pages").exit_code == 0
+    expect run_command("week-a4.txt -o pages").exit_code == 0
+    (pages, sheets) = (eight_pages(), saved("pages/sheets.html"))
+    expect sheets.contains("January") and not sheets.contains("June")
+
+    expect run_command("week.txt -o pages") == CommandResult { stdout: saved_six }
+    expect read_file("pages/sheets.html") is none and eight_pages() == pages
+  })
+}
+
+test "any other sheets.html is mine, with a sheet or without, and nothing changes" with scenarios {
+  with_tool(() => {
+    expect run_command("june-a4.txt -o pages").exit_code == 0
+    sheets = saved("pages/sheets.html")
+    changed = "has been changed or renamed, or is from an older version"
+    (name, mine, objection) = each(
+      ("sheets.html", "<p>My own notes</p>\n", "isn't a planner page"),
+      ("sheets.html", sheets.replace("June", "Juni"), changed),
+      ("sheets.html", saved("pages/page-001.svg"), changed),
+      ("Sheets.HTML", sheets, changed),
+    )
+    write_file("pages/{name}", mine)
+    before = eight_pages()
+    expect run_command(each("week.txt -o pages", "week-a4.txt -o pages")) == CommandResult {
+      exit_code: 3,
+      stderr: "planner: couldn't save the pages: {name} {objection}, "
+        + "so move it or choose another folder\n",
+    }
+
+    expect saved("pages/{name}") == mine and eight_pages() == before
+  })
+}
+
+test "two runs at once leave sheets that match the pages" with scenarios {
+  with_tool(() => {
+    check_concurrent("week-a4.txt -o pages", each("june.txt -o pages", "june-a4.txt -o pages"))
+  })
+}
+
+test "whatever fails, sheets never lie beside another planner's pages" with scenarios {
+  with_tool(() => {
+    expect run_command("june-a4.txt -o pages").exit_code == 0
+    command = each("week.txt -o pages", "week-a4.txt -o pages")
+    simulate(() => { _ = run_command(command) })
+    sheets = read_file("pages/sheets.html") else ""
+    left = sheets + eight_pages().map(page => page else "").join("")
+    expect not (left.contains("June") and left.contains("January"))
+    if sheets.contains("January") { expect eight_pages().count(page => page is not none) == 6 }
+
+    expect run_command("week-a4.txt -o pages").exit_code == 0
+    expect saved("pages/sheets.html").contains("January")
   })
 }

@@ -6,6 +6,8 @@ import ./marks { Mark, timetable }
 import ./month_pages
 import ./plain_pages
 import ./planner { Planner }
+import ./sheets_html
+import ./stack { Stack }
 import ./svg
 import ./week_pages
 
@@ -50,4 +52,13 @@ pub fn draw(planner: Planner, pages: Book, index: Size) -> List<Mark> {
 
 pub fn to_svg(planner: Planner, pages: Book, index: Size) -> Text {
   svg.page(planner.binder, book.side_at(index), draw(planner, pages, index))
+}
+
+// Returns the sheets that the pages are printed on, if the planner asks for any.
+pub fn on_sheets(planner: Planner, pages: Book) -> Stack? {
+  Stack { sheet: try planner.sheet, leaves: pages.pages.size / 2 }
+}
+
+pub fn to_html(planner: Planner, pages: Book, stack: Stack) -> Text {
+  sheets_html.document(stack, index => draw(planner, pages, index))
 }

@@ -35,6 +35,16 @@ for make in 'ln -s kept/page-132.svg' mkdir mkfifo; do
   rm -r pages/page-132.svg
 done
 
+# The same goes for a link to sheets that it saved.
+echo 'sheet: A4' >> year.txt
+expect_exit 0 "$PROGRAM" year.txt --out pages
+mv pages/sheets.html pages/kept
+ln -s kept/sheets.html pages
+before=$(ls -il pages)
+expect_exit 3 "$PROGRAM" year.txt --out pages
+expect_text err "sheets.html isn't a planner page"
+test "$(ls -il pages)" = "$before"
+
 expect_exit 2 "$PROGRAM" missing --out pages
 expect_text err 'no such file or folder'
 
