@@ -8,6 +8,7 @@ pub table Pen | color: Str | thickness: Int {
   border      | "#8e99a6"  | 160
   ruling      | "#bcc4cd"  | 120
   faint       | "#e1e5ea"  | 100
+  cut         | "#000000"  | 150
 }
 
 pub table Paint | fill: Str | outline: Str {

@@ -1,6 +1,7 @@
 // Writes a stack of sheets as one HTML file, which a browser prints a side at a time.
 import markup
 import ./book
+import ./cut_marks
 import ./geometry { in_mm }
 import ./marks { Mark }
 import ./sheet { Face, Sheet }
@@ -49,9 +50,10 @@ fn side(sheet: Sheet, face: Face, pages: [Placed], draw: fn(Size) -> List<Mark>)
     svg.nested_page(sheet.binder, book.side_at(index), draw(index), index + 1, area.left, area.top)
   })
 
+  cuts: List<Mark> = if face == :front { cut_marks.draw(sheet) } else { [] }
   """
     <svg class="{face.name}" width="{width}mm" height="{height}mm" viewBox="0 0 {width} {height}">
-    {drawings}</svg>
+    {drawings}{cuts.map(svg.element)}</svg>
 
     """
 }

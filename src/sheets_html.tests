@@ -18,6 +18,11 @@ test "each sheet's front comes before its back, at the sheet's size" {
   expect sides == [("front", "1 5"), ("back", "2 6"), ("front", "3 7"), ("back", "4 8")]
 }
 
+test "only the fronts have cut marks" {
+  sides = eight_pages("").split_text(`<svg class="`).list()[1..]
+  expect sides.map(side => side.count("<line ")) == [12, 0, 12, 0]
+}
+
 test "text can't break the HTML" {
   expect eight_pages("</svg><script>&\u{1}").contains(">&lt;/svg&gt;&lt;script&gt;&amp;\u{fffd}1<")
 }

@@ -63,7 +63,7 @@ fn hole(paper: Binder, side: Side, y: Int) -> Html {
     """
 }
 
-fn element(mark: Mark) -> Html {
+pub fn element(mark: Mark) -> Html {
   match mark {
     :line(pen, ends) => """
       <line x1="{in_mm(ends.left)}" y1="{in_mm(ends.top)}" x2="{in_mm(ends.right)}" y2="{in_mm(ends.bottom)}" stroke="{pen.color}" stroke-width="{in_mm(pen.thickness)}"/>
