@@ -1,5 +1,5 @@
 // The short lines in the border of a sheet's front that show where to cut it.
-import ./geometry { mm }
+import ./geometry { Rect, mm }
 import ./marks { Mark, across, down }
 import ./sheet { Sheet }
 
@@ -15,7 +15,17 @@ fn extent(border: Int, printer_margin: Int) -> (Int, Int)? {
   (gap, min(gap + max_length, border))
 }
 
+spec fn are_apart(a: Rect, b: Rect) -> Bool {
+  max(a.left, a.right) < b.left
+    or b.right < min(a.left, a.right)
+    or max(a.top, a.bottom) < b.top
+    or b.bottom < min(a.top, a.bottom)
+}
+
 pub fn draw(sheet: Sheet) -> List<Mark> {
+  // No mark touches the grid, where the pages are.
+  claim every mark in result { mark is :line(_, ends) and are_apart(ends, sheet.grid()) }
+
   grid = sheet.grid()
   xs = List.filled_by(sheet.columns + 1, column => grid.left + column * sheet.binder.width)
   ys = List.filled_by(sheet.rows + 1, row => grid.top + row * sheet.binder.height)

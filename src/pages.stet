@@ -56,6 +56,11 @@ pub fn to_svg(planner: Planner, pages: Book, index: Size) -> Text {
 
 // Returns the sheets that the pages are printed on, if the planner asks for any.
 pub fn on_sheets(planner: Planner, pages: Book) -> Stack? {
+  proved require pages.pages.size % 2 == 0
+
+  claim result?.sheet == planner.sheet
+  claim if result is some(stack) { 2 * stack.leaves == pages.pages.size }
+
   Stack { sheet: try planner.sheet, leaves: pages.pages.size / 2 }
 }
 

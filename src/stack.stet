@@ -3,21 +3,69 @@
 import ./geometry { Rect }
 import ./sheet { Face, Sheet }
 
-pub data Stack { sheet: Sheet, leaves: Size }
+// There are half as many leaves as pages, whose count is a Size.
+pub data Stack { sheet: Sheet, leaves: Size } where leaves <= 1 << 55
 
 // `index` is one less than the page's number.
 pub data Placed { index: Size, area: Rect }
 
-pub fn Stack.sheet_count(self) -> Size { @leaves.ceil_div(@sheet.places()) }
+pub fn Stack.sheet_count(self) -> Size {
+  // These have room for every leaf, and one fewer wouldn't.
+  claim (result - 1) * @sheet.places() < @leaves <= result * @sheet.places()
+
+  @leaves.ceil_div(@sheet.places())
+}
 
 // Returns the pages on one side of a sheet, in the order of their places. Each place has a run of
 // leaves, which goes down through the stack.
 pub fn Stack.pages_on(self, number: Size, face: Face) -> List<Placed> {
   require number < @sheet_count()
 
+  // Each is one of the planner's pages, in a place of its own. The odd pages are on the fronts.
+  claim result.size <= @sheet.places()
+  claim every place, page in result {
+    page.index < 2 * @leaves
+      and (page.index % 2 == 0) == (face == :front)
+      and page.area == @sheet.area(place, face)
+  }
+
   filled = (@leaves - number).ceil_div(@sheet_count())
   List.filled_by(filled, place => {
     leaf = place * @sheet_count() + number
     Placed { index: 2 * leaf + Int(face), area: @sheet.area(place, face) }
   })
+}
+
+// No page is left off the sheets.
+pub proof fn a_page_is_printed(stack: Stack, leaf: Size, face: Face) {
+  require leaf < stack.leaves
+
+  spec (number, place) = (leaf % stack.sheet_count(), leaf / stack.sheet_count())
+  spec side = stack.pages_on(number, face)
+  claim place < side.size and side[place].index == 2 * leaf + Int(face)
+}
+
+// Each place's back has the page after its front's, or else both are blank.
+pub proof fn backs_follow_fronts(stack: Stack, number: Size) {
+  require number < stack.sheet_count()
+
+  claim stack.pages_on(number, :back).size == stack.pages_on(number, :front).size
+  claim every place, front in stack.pages_on(number, :front) {
+    stack.pages_on(number, :back)[place].index == front.index + 1
+  }
+}
+
+// Where a leaf lies on the uncut stack.
+pub data Position { place: Size, number: Size }
+
+// Piled up with each place's leaves on top of the next place's, a leaf that's higher up has earlier
+// pages. So no page is printed twice.
+pub proof fn the_pile_is_in_order(stack: Stack, upper: Position, lower: Position) {
+  require upper.number < stack.sheet_count() and lower.number < stack.sheet_count()
+  require upper.place < stack.pages_on(upper.number, :back).size
+  require lower.place < stack.pages_on(lower.number, :front).size
+  require upper.place < lower.place or (upper.place == lower.place and upper.number < lower.number)
+
+  claim stack.pages_on(upper.number, :back)[upper.place].index
+    < stack.pages_on(lower.number, :front)[lower.place].index
 }
