@@ -23,3 +23,10 @@ echo 'every day | 22:00-6:00 | Night' | make_planner 0000
 test "$(count 'class="date"')" = 732
 echo 'every day | 22:00-6:00 | Night' | make_planner 9999
 test "$(count 'class="date"')" = 730
+
+# Ten years go on A4, and then all on one sheet of the largest size.
+for sheet in A4 '1000 x 1000 cm'; do
+  echo "sheet: $sheet" | make_planner '2027-01-01 to 2036-12-31'
+  test "$(grep -c 'class="date"' pages/sheets.html)" = 7306
+done
+test "$(grep -c '<svg class=' pages/sheets.html)" = 2
