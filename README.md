@@ -10,12 +10,14 @@ and everything keeps clear of the holes.
 This saves `page-001.svg` and the rest, in place of any pages from an earlier run. Print them at
 actual size on both sides, turning over on the bound edge. Page 1 is a right page. A faint outline
 shows where to cut, and circles show where to punch. The rings have to be at the side: a binder with
-rings along the top isn't supported.
+rings along the top isn't supported. To print them all on ordinary paper in one job, see
+[Printing on ordinary paper](#printing-on-ordinary-paper).
 
 Each page ends with a seal, so that a later run can tell it from a file of yours. If you've changed a
 page, or copied it to another page's name, the run stops and asks you to move it. It does the same
 for pages from a version that had no seals. But a run does replace another planner's unchanged pages,
-so give each planner its own folder.
+so give each planner its own folder. `sheets.html` is looked after in the same way, with or without
+`sheet`: an unchanged one is removed, and any other file of that name stops the run.
 
 The exit code is 1 for a mistake in the planner file, 2 for a wrong command line or a file that can't
 be read, and 3 if the pages can't be saved.
@@ -42,6 +44,8 @@ be read, and 3 if the pages can't be saved.
 | `hours` | the working hours | `8:00-18:00` |
 | `week starts` | any weekday | `Monday` |
 | `title` | puts a title page first | no title page |
+| `sheet` | the printer's paper: `A3`, `A4`, `Letter`, or a size like `page`'s, either way round | no `sheets.html` |
+| `printer margin` | the strip at each edge of a sheet that the printer can't reach | `5 mm` |
 
 Lengths are in `mm`, `cm` or `in`, with a point for decimals. Commas divide a list. In `holes`,
 put a space after each comma: one with a digit on each side, as in `22,5` or `22,41,60`, is refused.
@@ -78,6 +82,45 @@ saved. No other slip of the clock is noticed: `13:00-1:00`, `12:00-0:00` and `2:
 A week's hours grow to take in an appointment outside the working hours. If a box is too small for
 its name, the name is listed beside the week, and on further pages if need be.
 
+## Printing on ordinary paper
+
+Add a line such as `sheet: A4`, and the run also saves `sheets.html`, which needs no other file.
+
+    Saved 132 pages, and sheets.html with 22 sheets, 3 pages to a side.
+    Print it at actual size, on both sides, turning over on the short edge.
+
+The pages stand edge to edge in the middle of each sheet, as many as fit. A page's blank `margin` may
+lie in the `printer margin`, but its writing never does, so two A5 pages fit on A4. The sheet is
+portrait, unless landscape holds more. If no page fits, the run says so and changes nothing.
+
+1. **Print.** Open `sheets.html` in a browser, and print it with these settings. In Chrome, most are
+   under "More settings".
+
+   | Setting | Choose |
+   |-|-|
+   | Paper size | the same as `sheet` |
+   | Layout, if it's offered | portrait if the run said "long edge", and landscape for "short edge" |
+   | Pages | all |
+   | Pages per sheet | 1 |
+   | Margins | none |
+   | Scale | 100% or "Actual size", never "Fit to page" |
+   | Two-sided | on, flipping on the edge that the run named |
+   | Headers and footers | off |
+
+   The preview should have twice as many sides as there are sheets. Try sides 1 and 2 first. Measure
+   a page, and hold the sheet up to the light: page 2 should be behind page 1, the same way up, with
+   its holes on page 1's. If it's upside down, flip on the other edge.
+2. **Stack** the sheets with their fronts up, which have the odd pages. Page 1 is at the top left of
+   the top sheet. If there are more sheets, page 3 is right under it. If your printer left them in
+   the opposite order, reverse them before you cut.
+3. **Cut** the whole stack along the lines that join the short marks in the border. A border that's no
+   wider than `printer margin` has no marks, so follow the pages' faint outlines there. Where an
+   outline is too near the edge to be printed, measure from the next one. A cut takes other marks
+   away with the border, so leave the outer cuts until last. Keep each pile where it lay, face up.
+4. **Pile up.** Take the piles from left to right, and then down, and put each one under those that
+   you've taken. The pages are now in order. Any blank leaves are at the bottom.
+5. **Punch** at the circles.
+
 ## How sure it is
 
 **Proved,** about the dates and appointments, once the planner file has been read:
@@ -105,7 +148,17 @@ before it's written as SVG.
 - A page's writing area is at least 2 mm from every hole, and the left and right ones mirror each
   other.
 
-**Proved,** about saving:
+**Proved,** about the sheets. These proofs stop at the list of pages and places for each side, just
+before it's written as HTML.
+- The grid stays on the sheet and is centered, to a micrometer. No grid that fits, either way round,
+  has more places, and a sheet is only refused if none fits. It's only landscape if that holds more.
+- The fewest sheets are used, and each page is on them exactly once. Each even page is exactly behind
+  the page before it, holes on holes.
+- Cut and piled up, from left to right and then down, the pages are in order.
+- Each place is the size of a page, no two overlap, and no writing area lies in the printer's margin.
+- No cut mark touches a page.
+
+**Proved,** about saving, where `sheets.html` counts as a page:
 - A file is only removed after it has been read, and has passed the check of its seal. Every page
   that's sealed passes that check. No file is ever saved over.
 - Nothing is removed until every file that's named like a page has passed, and nothing is saved until
@@ -128,12 +181,18 @@ shared folders, so would one that creates a page's file just as that page is sav
   weekdays, and that the hours are labeled at all.
 - That the SVG files show the layout, under the right page numbers, and that everything is clipped to
   the writing area and fits in it.
+- That `sheets.html` has each front and then its back, with each page in its place and drawn as in its
+  own file, and that every cut has its marks.
+- That Chromium prints it to a PDF at actual size, with no extra sides. No other browser has been
+  tried, and no real printer.
+- What the run says about the sheets, and which edge it says to turn them on.
 - That a change or a new name breaks a seal, which names count as a page's, and that links are spared.
 - That saving never mixes two planners, even if it's cut short or two runs share a folder.
 
 test/read_back.py makes random planners, with every kind of repeat and any first weekday. It reads the
 dates, boxes, names, times, lists and months from the saved files, and compares them with Python's
-calendar.
+calendar. test/read_sheets.py cuts up and piles the sheets for random sizes, and test/print.py measures
+what Chromium prints.
 
 Text is measured as Helvetica, Arial or Liberation Sans. Beyond ASCII its width is an estimate, which
 is tested to leave room for emoji and for Liberation Sans. A script that needs another font may come
