@@ -95,6 +95,7 @@ pub fn Sheet.is_landscape(self) -> Bool { @width > @height }
 // Returns what the places cover on the front. If the border doesn't halve, the odd micrometer goes
 // to the right or the bottom.
 pub fn Sheet.grid(self) -> Rect {
+  claim result.width() == @columns * @binder.width and result.height() == @rows * @binder.height
   claim @width - 1 <= result.left + result.right <= @width
   claim @height - 1 <= result.top + result.bottom <= @height
 
