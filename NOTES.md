@@ -1,7 +1,9 @@
 # Notes
 
 ## Open questions
-None.
+- Should `--reprint` print the other side of a leaf when I list just one side? The ticket doesn't say.
+  It does, since the new leaf replaces the old one and rule 10 has to hold. So `22-23` gives pages
+  21-24, and the third line says so.
 
 ## Rules that must always hold
 1. Every date in my range is on the weekly pages exactly once, under its correct weekday.
@@ -15,9 +17,11 @@ None.
 8. A number that I wrote with a decimal comma never becomes two holes.
 9. No label says that an appointment starts or ends at a time when it doesn't.
 10. Each page is on the sheets exactly once, and each even page is exactly behind the page before it,
-    holes on holes.
+    holes on holes. With `--reprint`, that's each page of the leaves that I list a page of, and no other.
 11. Cut and piled up, the leaves are in order, so a week's halves still face each other.
 12. No page on a sheet is scaled or overlaps another, and no writing space lies in my printer's margin.
+13. Every page that I list for `--reprint` is on the sheets, and looks just as in its own file.
+14. The third line that a reprint prints names exactly the pages that are on the sheets.
 
 ## Other rules
 - A month's spread comes just before the first week that has one of its dates. A week that's in two
@@ -55,6 +59,11 @@ None.
   It starts where the printer can reach, and may run on into the printer's margin.
 - A `printer margin` that isn't a length is a mistake, even without `sheet`. The message for a line
   that isn't understood lists every setting, these two included.
+- The list for `--reprint` may be in any order, and may name a page twice, which is still printed once.
+  If the option is given more than once, the lists are joined.
+- That list isn't understood if it has an empty item, as in `21,`, or a space inside one, as in `21 - 26`.
+- A mistake in how that list is written is reported before the planner file is read. A missing `sheet`
+  is reported before a page that's beyond the last.
 - `sheets.html` counts as a page in rule 7 and in the rules below, with or without `sheet`. It's saved
   last, so it's only there if all of its pages were saved.
 - A run removes the earlier pages before it saves its own, so one that's cut short leaves pages
