@@ -59,9 +59,11 @@ pub fn on_sheets(planner: Planner, pages: Book) -> Stack? {
   proved require pages.pages.size % 2 == 0
 
   claim result?.sheet == planner.sheet
-  claim if result is some(stack) { 2 * stack.leaves == pages.pages.size }
+  claim if result is some(stack) {
+    2 * stack.leaves.size == pages.pages.size and every at, leaf in stack.leaves { leaf == at }
+  }
 
-  Stack { sheet: try planner.sheet, leaves: pages.pages.size / 2 }
+  Stack { sheet: try planner.sheet, leaves: List.filled_by(pages.pages.size / 2, leaf => leaf) }
 }
 
 pub fn to_html(planner: Planner, pages: Book, stack: Stack) -> Text {

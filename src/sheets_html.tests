@@ -2,7 +2,7 @@ import ./marks { Label }
 import ./samples { a4_for, personal }
 
 fn eight_pages(text: Str) -> Text {
-  document(Stack { sheet: a4_for(personal), leaves: 4 }, index => {
+  document(Stack { sheet: a4_for(personal), leaves: [0, 1, 2, 3] }, index => {
     [:label(Label { role: :caption, text: "{text}{index + 1}", size: 2000, x: 0, y: 0 })]
   })
 }

@@ -4,16 +4,20 @@ import ./geometry { Rect }
 import ./sheet { Face, Sheet }
 
 // There are half as many leaves as pages, whose count is a Size.
-pub data Stack { sheet: Sheet, leaves: Size } where leaves <= 1 << 55
+pub type Leaf = Int where 0 <= it < 1 << 55
+
+// `leaves` are those of the planner's leaves that are printed.
+pub data Stack { sheet: Sheet, leaves: List<Leaf> }
+  where every at in 1..leaves.size { leaves[at - 1] < leaves[at] }
 
 // `index` is one less than the page's number.
 pub data Placed { index: Size, area: Rect }
 
 pub fn Stack.sheet_count(self) -> Size {
   // These have room for every leaf, and one fewer wouldn't.
-  claim (result - 1) * @sheet.places() < @leaves <= result * @sheet.places()
+  claim (result - 1) * @sheet.places() < @leaves.size <= result * @sheet.places()
 
-  @leaves.ceil_div(@sheet.places())
+  @leaves.size.ceil_div(@sheet.places())
 }
 
 // Returns the pages on one side of a sheet, in the order of their places. Each place has a run of
@@ -21,28 +25,28 @@ pub fn Stack.sheet_count(self) -> Size {
 pub fn Stack.pages_on(self, number: Size, face: Face) -> List<Placed> {
   require number < @sheet_count()
 
-  // Each is one of the planner's pages, in a place of its own. The odd pages are on the fronts.
+  // Each is on one of the stack's leaves, in a place of its own. The odd pages are on the fronts.
   claim result.size <= @sheet.places()
   claim every place, page in result {
-    page.index < 2 * @leaves
+    @leaves.has(page.index / 2)
       and (page.index % 2 == 0) == (face == :front)
       and page.area == @sheet.area(place, face)
   }
 
-  filled = (@leaves - number).ceil_div(@sheet_count())
+  filled = (@leaves.size - number).ceil_div(@sheet_count())
   List.filled_by(filled, place => {
-    leaf = place * @sheet_count() + number
+    leaf = @leaves[place * @sheet_count() + number]
     Placed { index: 2 * leaf + Int(face), area: @sheet.area(place, face) }
   })
 }
 
-// No page is left off the sheets.
-pub proof fn a_page_is_printed(stack: Stack, leaf: Size, face: Face) {
-  require leaf < stack.leaves
+// Neither page of any of its leaves is left off the sheets.
+pub proof fn a_page_is_printed(stack: Stack, at: Size, face: Face) {
+  require at < stack.leaves.size
 
-  spec (number, place) = (leaf % stack.sheet_count(), leaf / stack.sheet_count())
+  spec (number, place) = (at % stack.sheet_count(), at / stack.sheet_count())
   spec side = stack.pages_on(number, face)
-  claim place < side.size and side[place].index == 2 * leaf + Int(face)
+  claim place < side.size and side[place].index == 2 * stack.leaves[at] + Int(face)
 }
 
 // Each place's back has the page after its front's, or else both are blank.

@@ -10,7 +10,7 @@ fn Stack.reads(self, number: Size, face: Face) -> List<Int> {
 }
 
 test "a year of Personal pages takes 22 sheets of A4" {
-  stack = Stack { sheet: a4_for(personal), leaves: 66 }
+  stack = Stack { sheet: a4_for(personal), leaves: List.filled_by(66, leaf => leaf) }
   expect stack.sheet_count() == 22
   expect stack.reads(0, :front) == [1, 45, 89] and stack.reads(0, :back) == [90, 46, 2]
   expect stack.reads(1, :front) == [3, 47, 91] and stack.reads(21, :back) == [132, 88, 44]
@@ -19,7 +19,7 @@ test "a year of Personal pages takes 22 sheets of A4" {
 test "places go across and then down, and those left over are blank" {
   stack = Stack {
     sheet: a4_for(Binder { ..personal, width: 81 * mm, height: 120 * mm }),
-    leaves: 5,
+    leaves: [0, 1, 2, 3, 4],
   }
 
   expect stack.sheet_count() == 2
@@ -27,9 +27,23 @@ test "places go across and then down, and those left over are blank" {
   expect stack.reads(1, :front) == [3, 7] and stack.reads(1, :back) == [8, 4]
 }
 
-test "cut and piled up, the pages are in order" (wider: u16, taller: u16, leaves: u8) {
+test "scattered leaves keep their numbers, and share the sheets" {
+  stack = Stack { sheet: a4_for(personal), leaves: [10, 11, 12, 20] }
+  expect stack.sheet_count() == 2
+  expect stack.reads(0, :front) == [21, 25] and stack.reads(0, :back) == [26, 22]
+  expect stack.reads(1, :front) == [23, 41] and stack.reads(1, :back) == [42, 24]
+}
+
+test "cut and piled up, the pages are in order" (
+  wider: u16,
+  taller: u16,
+  leaf_count: u8,
+  left_out: List<u8>,
+) {
   paper = Binder { ..personal, width: 54_500 + Int(wider), height: 63 * mm + Int(taller) }
-  stack = Stack { sheet: a4_for(paper), leaves: Int(leaves) }
+  var leaves: List<Leaf> = List.filled_by(Int(leaf_count), leaf => leaf)
+  leaves.retain(leaf => not left_out.has(u8(leaf)))
+  stack = Stack { sheet: a4_for(paper), leaves }
 
   // A pile is known by its top and its left, as seen from the front.
   var piles = Map<(Int, Int), List<Int>>()
@@ -44,5 +58,5 @@ test "cut and piled up, the pages are in order" (wider: u16, taller: u16, leaves
   }
 
   piled = piles.entry_list().sorted_by(pile => pile.key).flat_map(pile => pile.value)
-  expect piled == List.filled_by(2 * stack.leaves, index => index)
+  expect piled == leaves.flat_map(leaf => [2 * leaf, 2 * leaf + 1])
 }
