@@ -1,4 +1,4 @@
-// planner FILE --out FOLDER
+// planner FILE --out FOLDER [--reprint PAGES]
 //
 // Exits with 1 for a mistake in the planner file, 2 for a wrong command line or a file that can't
 // be read, and 3 if the pages can't be saved.
@@ -8,9 +8,11 @@ import system
 import ./appointments
 import ./clock { clock_time }
 import ./folder
+import ./page_list
 import ./pages
 import ./planner { Planner }
 import ./planner_file
+import ./reprint
 import ./stack { Stack }
 
 // So the claims of `folder.save` cover all that's done to anyone's files.
@@ -18,11 +20,14 @@ claim never uses files except [files.read, folder.save]
 
 // Rules dated planner pages for a ring binder, as numbered SVG files and as sheets to print.
 data Options {
-  file: cli.File,  // describes the binder, the dates and the appointments
-  out: cli.File,   // the folder to save the pages in
+  file: cli.File,       // describes the binder, the dates and the appointments
+  out: cli.File,        // the folder to save the pages in
+  reprint: List<Text>,  // put just these pages' leaves on the sheets, such as 21-26,41,42
 }
 
-Options is cli.Cli { file as "FILE", out as "-o --out FOLDER" }
+Options is cli.Cli {
+  file as "FILE", out as "-o --out FOLDER", reprint as "--reprint PAGES"
+}
 
 fn report(exit_code: u8, message: Str) -> u8 {
   io.report(exit_code, "planner: {system.unquoted_line(message)}")
@@ -58,6 +63,10 @@ fn print_summary(page_count: Int, sheets: Stack?) {
 
 fn main() -> u8 {
   options = cli.read<Options>("planner") catch e { return cli.report(e) }
+  listed = options.reprint.flat_map(list => page_list.parse(list)) catch mistake {
+    return report(2, "--reprint: {mistake.message}")
+  }
+
   text = io.read_text(options.file.path()) catch e { return report(2, e.unquoted()) }
   planner = planner_file.parse(text) catch invalid {
     place = if invalid.line is some(line) { ":{line}" } else { "" }
@@ -67,7 +76,14 @@ fn main() -> u8 {
   print_warnings(planner)
 
   book = pages.plan(planner)
-  sheets = pages.on_sheets(planner, book)
+  var sheets = pages.on_sheets(planner, book)
+  is_reprint = not options.reprint.is_empty()
+  if is_reprint {
+    sheets = reprint.choose(sheets, book.pages.size, listed) catch mistake {
+      return report(2, "--reprint: {mistake.message}")
+    }
+  }
+
   html = sheets.map(stack => pages.to_html(planner, book, stack))
   folder.save(
     options.out.path(),

@@ -462,3 +462,53 @@ test "whatever fails, sheets never lie beside another planner's pages" with scen
     expect saved("pages/sheets.html").contains("January")
   })
 }
+
+const accounts = "dates: 2027\n{personal_paper}last Friday of each month | 15:00-17:00 | Accounts\n"
+
+// Returns the numbers of the pages on each side of the saved sheets.
+fn printed_sides() -> List<List<Int>> {
+  saved("pages/sheets.html").split_text(`<svg class="`).list()[1..].map(side => {
+    side.split_text(`id="writing-area-`).list()[1..].filter_map(rest => rest.cut('"').0.to_int())
+  })
+}
+
+test "a reprint has the leaves of the listed pages once each, and the same pages are saved"
+    with scenarios {
+  with_tool(() => {
+    expect run_command("june-a4.txt -o pages").exit_code == 0
+    before = eight_pages()
+    (list, sides) = each<(Str, List<List<Int>>)>(
+      ("3-4,7,8", [[3, 7], [4, 8]]),
+      ("3", [[3], [4]]),
+      ("8", [[7], [8]]),
+      ("4-5", [[3, 5], [4, 6]]),
+      ("8,1-2,2,7-8", [[1, 7], [2, 8]]),
+      ("7 --reprint 2", [[1, 7], [2, 8]]),
+      ("2-7", [[1, 5], [2, 6], [3, 7], [4, 8]]),
+    )
+    expect run_command("june-a4.txt -o pages --reprint {list}").exit_code == 0
+    expect printed_sides() == sides and eight_pages() == before
+  })
+}
+
+test "a reprint that's refused says why, and nothing is saved or removed" with scenarios {
+  with_tool(() => {
+    expect run_command("week-a4.txt -o pages").exit_code == 0
+    before = (eight_pages(), saved("pages/sheets.html"))
+    write_file("a4.txt", "{accounts}sheet: A4")
+    write_file("none.txt", accounts)
+    (file, list, message) = each(
+      ("a4.txt", "", "expected pages such as 21-26,41,42, but found ''"),
+      ("a4.txt", "-3", "expected pages such as 21-26,41,42, but found '-3'"),
+      ("a4.txt", "0-2", "there's no page 0"),
+      ("a4.txt", "26-21", "the range 26-21 runs backwards"),
+      ("a4.txt", "131-134", "the planner has only 132 pages"),
+      ("a4.txt", "133,1", "the planner has only 132 pages"),
+      ("a4.txt", "1-99999999999999999999", "the planner has only 132 pages"),
+      ("none.txt", "21-26", "the planner needs a sheet, so add a line such as 'sheet: A4'"),
+    )
+    expect run_command("{file} --out pages --reprint '{list}'")
+      == CommandResult { exit_code: 2, stderr: "planner: --reprint: {message}\n" }
+    expect (eight_pages(), saved("pages/sheets.html")) == before
+  })
+}
