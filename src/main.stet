@@ -51,7 +51,7 @@ fn counted(count: Int, noun: Str) -> Text {
   if count == 1 { "1 {noun}" } else { "{count} {noun}s" }
 }
 
-fn print_summary(page_count: Int, sheets: Stack?) {
+fn print_summary(page_count: Int, sheets: Stack?, is_reprint: Bool) {
   stack = sheets
     else return Console.print("Saved {page_count} pages. Print them at actual size, on both sides.")
 
@@ -59,6 +59,10 @@ fn print_summary(page_count: Int, sheets: Stack?) {
   (used, places) = (counted(stack.sheet_count(), "sheet"), counted(stack.sheet.places(), "page"))
   Console.print("Saved {page_count} pages, and sheets.html with {used}, {places} to a side.")
   Console.print("Print it at actual size, on both sides, turning over on the {edge} edge.")
+  if is_reprint {
+    ranges = reprint.held_pages(stack).map(run => "{run.first}-{run.last}").join(", ")
+    Console.print("It holds pages {ranges}.")
+  }
 }
 
 fn main() -> u8 {
@@ -100,6 +104,6 @@ fn main() -> u8 {
     return report(3, "couldn't save the pages: {reason}")
   }
 
-  print_summary(book.pages.size, sheets)
+  print_summary(book.pages.size, sheets, is_reprint)
   0
 }

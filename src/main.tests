@@ -472,6 +472,24 @@ fn printed_sides() -> List<List<Int>> {
   })
 }
 
+test "a reprint counts its own sheets, and says which pages they hold" with scenarios {
+  with_tool(() => {
+    (sheet, list, sheets, edge, held) = each(
+      ("A4", "21-26", "1 sheet, 3 pages", "short", "21-26"),
+      ("A4", "21-26,41,42", "2 sheets, 3 pages", "short", "21-26, 41-42"),
+      ("A4", "1-4, 5-132", "22 sheets, 3 pages", "short", "1-132"),
+      ("Letter", "1-2,129-132", "2 sheets, 2 pages", "long", "1-2, 129-132"),
+      ("A4", "132,22-23,22", "1 sheet, 3 pages", "short", "21-24, 131-132"),
+    )
+    write_file("p.txt", "{accounts}sheet: {sheet}")
+    expect run_command("p.txt --out pages --reprint '{list}'") == CommandResult {
+      stdout: "Saved 132 pages, and sheets.html with {sheets} to a side.\n"
+        + "Print it at actual size, on both sides, turning over on the {edge} edge.\n"
+        + "It holds pages {held}.\n",
+    }
+  })
+}
+
 test "a reprint has the leaves of the listed pages once each, and the same pages are saved"
     with scenarios {
   with_tool(() => {

@@ -19,3 +19,18 @@ pub fn choose(take whole: Stack?, page_count: Size, listed: [PageRange]) -> Stac
 
   Stack { sheet: stack.sheet, leaves }
 }
+
+// Returns the pages that are on the sheets, with each run of numbers as one range.
+pub fn held_pages(stack: Stack) -> List<PageRange> {
+  var runs = List<PageRange>()
+  for leaf in stack.leaves {
+    (front, back) = (2 * leaf + 1, 2 * leaf + 2)
+    if runs.last() is some(run) and run.last + 1 == front {
+      runs[runs.size - 1] = PageRange { first: run.first, last: back }
+    } else {
+      runs.push(PageRange { first: front, last: back })
+    }
+  }
+
+  runs
+}
