@@ -30,3 +30,11 @@ for sheet in A4 '1000 x 1000 cm'; do
   test "$(grep -c 'class="date"' pages/sheets.html)" = 7306
 done
 test "$(grep -c '<svg class=' pages/sheets.html)" = 2
+
+# Every other leaf of those years is reprinted, from a list that has each one's back ten times.
+last=$(ls pages/page-* | wc -l)
+list=$(for _ in $(seq 10); do seq 2 4 "$last"; done | paste -sd,)
+"$PROGRAM" in --out pages --reprint "$list" > out
+held=$(seq 2 4 "$last" | awk '{ printf "%s%d-%d", (NR > 1 ? ", " : ""), $1 - 1, $1 }')
+test "$(tail -n 1 out)" = "It holds pages $held."
+test "$(grep -c 'class="paper"' pages/sheets.html)" = $((2 * $(seq 2 4 "$last" | wc -l)))

@@ -109,6 +109,30 @@ def check_sheets(files, page, sheet, columns, rows, printer_margin):
         assert contents(each, each.find("clipPath").get("id")) == contents(own, "writing-area")
 
 
+def run_program(*options):
+    command = [os.environ["PROGRAM"], "planner.txt", "--out", "pages", *options]
+    return subprocess.run(command, capture_output=True, text=True)
+
+
+def random_reprint(rng, count):
+    """Returns a list for --reprint, and the pages that it should give."""
+    items, pages = [], set()
+    for _ in range(rng.randint(1, 6)):
+        first = rng.randint(1, count)
+        last = min(first + rng.choice([0, 0, 1, 2, 9]), count)
+        items.append(f"{first}-{last}" if first < last else str(first))
+        for page in range(first, last + 1):
+            pages |= {page, page + 1 if page % 2 else page - 1}
+
+    return rng.choice([",", " , "]).join(items), sorted(pages)
+
+
+def as_ranges(pages):
+    firsts = [page for page in pages if page - 1 not in pages]
+    lasts = [page for page in pages if page + 1 not in pages]
+    return ", ".join(f"{first}-{last}" for first, last in zip(firsts, lasts))
+
+
 def check_planner(seed):
     print("seed", seed)
     rng = random.Random(seed)
@@ -123,9 +147,7 @@ def check_planner(seed):
         f"dates: 2027-01-01 to 2027-{rng.randint(1, 4):02}-{rng.randint(1, 28):02}\n"
         "title: <Ada> & 会議\nevery Fri | 22:00-6:00 | Night shift\n"
     )
-    run = subprocess.run(
-        [os.environ["PROGRAM"], "planner.txt", "--out", "pages"], capture_output=True, text=True
-    )
+    run = run_program()
 
     ways = [
         (edge, sheet, *(how_many(*pair, margin, printer_margin) for pair in zip(page, sheet)))
@@ -137,14 +159,24 @@ def check_planner(seed):
         return
 
     files = sorted(Path("pages").glob("*.svg"))
-    used = counted(math.ceil(len(files) / 2 / (columns * rows)), "sheet")
-    assert (run.returncode, run.stderr) == (0, "")
-    assert run.stdout == (
-        f"Saved {len(files)} pages, and sheets.html with {used}, "
-        f"{counted(columns * rows, 'page')} to a side.\n"
-        f"Print it at actual size, on both sides, turning over on the {edge} edge.\n"
-    )
-    check_sheets(files, page, sheet, columns, rows, printer_margin)
+
+    def check_run(run, printed, third_line):
+        used = counted(math.ceil(len(printed) / 2 / (columns * rows)), "sheet")
+        assert (run.returncode, run.stderr) == (0, "")
+        assert run.stdout == (
+            f"Saved {len(files)} pages, and sheets.html with {used}, "
+            f"{counted(columns * rows, 'page')} to a side.\n"
+            f"Print it at actual size, on both sides, turning over on the {edge} edge.\n{third_line}"
+        )
+        check_sheets(printed, page, sheet, columns, rows, printer_margin)
+
+    check_run(run, files, "")
+
+    before = {file: file.read_bytes() for file in files}
+    listed, held = random_reprint(rng, len(files))
+    run = run_program("--reprint", listed)
+    check_run(run, [files[number - 1] for number in held], f"It holds pages {as_ranges(held)}.\n")
+    assert {file: file.read_bytes() for file in Path("pages").glob("*.svg")} == before
 
 
 for seed in range(120):
