@@ -1,12 +1,38 @@
 // Chooses the leaves for a reprint. A new leaf takes an old one's place in the binder, so it gets
 // both of its pages, even if only one was listed.
 import ./page_list { PageRange }
-import ./stack { Stack }
+import ./stack { Leaf, Stack }
 import ./values { Mistake }
+
+spec fn names(ranges: [PageRange], page: Int) -> Bool {
+  any range in ranges { range.first <= page <= range.last }
+}
+
+spec fn holds(leaves: [Leaf], page: Int) -> Bool {
+  any leaf in leaves { page == 2 * leaf + 1 or page == 2 * leaf + 2 }
+}
 
 // Returns the stack for the listed pages. `whole` is the one for all `page_count` pages, if the
 // planner has a sheet.
 pub fn choose(take whole: Stack?, page_count: Size, listed: [PageRange]) -> Stack {
+  proved require if whole is some(all) {
+    2 * all.leaves.size == page_count and every at, leaf in all.leaves { leaf == at }
+  }
+
+  claim fails == (old whole is none or any range in listed { range.last > page_count })
+  claim if succeeds { result.sheet == (old whole)?.sheet }
+
+  // Every page that I list is there, and no leaf is printed for nothing.
+  claim if succeeds {
+    every page: Int {
+      if names(listed, page) { holds(result.leaves, page) }
+    }
+  }
+
+  claim if succeeds {
+    every leaf in result.leaves { names(listed, 2 * leaf + 1) or names(listed, 2 * leaf + 2) }
+  }
+
   stack = whole
     else fail Mistake { message: "the planner needs a sheet, so add a line such as 'sheet: A4'" }
   if listed.any(range => range.last > page_count) {
@@ -17,13 +43,26 @@ pub fn choose(take whole: Stack?, page_count: Size, listed: [PageRange]) -> Stac
     listed.any(range => range.first <= 2 * leaf + 2 and 2 * leaf + 1 <= range.last)
   })
 
+  prove every page in 1..=page_count {
+    stack.leaves[(page - 1) / 2] == (page - 1) / 2
+      and if names(listed, page) { leaves.has((page - 1) / 2) }
+  }
+
   Stack { sheet: stack.sheet, leaves }
 }
 
 // Returns the pages that are on the sheets, with each run of numbers as one range.
 pub fn held_pages(stack: Stack) -> List<PageRange> {
+  claim every page: Int { names(result, page) == holds(stack.leaves, page) }
+
+  // They rise, and no two could be joined.
+  claim every at in 1..result.size { result[at - 1].last + 1 < result[at].first }
+
   var runs = List<PageRange>()
-  for leaf in stack.leaves {
+  for at, leaf in stack.leaves {
+    invariant every page: Int { names(runs, page) == holds(stack.leaves[..at], page) }
+    invariant if runs.last() is some(run) { at > 0 and run.last == 2 * stack.leaves[at - 1] + 2 }
+
     (front, back) = (2 * leaf + 1, 2 * leaf + 2)
     if runs.last() is some(run) and run.last + 1 == front {
       runs[runs.size - 1] = PageRange { first: run.first, last: back }
