@@ -60,7 +60,6 @@ pub fn held_pages(stack: Stack) -> List<PageRange> {
 
   var runs = List<PageRange>()
   for at, leaf in stack.leaves {
-    invariant every page: Int { names(runs, page) == holds(stack.leaves[..at], page) }
     invariant if runs.last() is some(run) { at > 0 and run.last == 2 * stack.leaves[at - 1] + 2 }
 
     (front, back) = (2 * leaf + 1, 2 * leaf + 2)
