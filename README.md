@@ -121,6 +121,29 @@ portrait, unless landscape holds more. If no page fits, the run says so and chan
    you've taken. The pages are now in order. Any blank leaves are at the bottom.
 5. **Punch** at the circles.
 
+## Reprinting a few pages
+
+    tmp/main planner.txt --out tmp/pages --reprint 21-26,41,42
+
+`--reprint PAGES` takes page numbers and ranges, divided by commas. A range includes both ends, and
+there may be spaces around an item. The run saves all of the numbered pages as ever, but `sheets.html`
+has just these, on the fewest sheets. They keep their numbers.
+
+    Saved 132 pages, and sheets.html with 2 sheets, 3 pages to a side.
+    Print it at actual size, on both sides, turning over on the short edge.
+    It holds pages 21-26, 41-42.
+
+A new leaf replaces an old one, so both of its sides are printed: `22-23` gives pages 21-24. The third
+line names all that are there. Print, cut and pile them up as above. Where those steps say pages 1, 2
+and 3, read the first three that it names. A run without `--reprint` brings back the whole planner's
+sheets.
+
+The numbers are those of the planner as it is now. If a change adds or removes pages, such as those
+that a busy week's list goes on to, the later pages have other numbers than the ones in your binder.
+
+The run exits with 2 and changes nothing if the list is empty or isn't understood, has page 0, a range
+that runs backwards or a page beyond the last, or if the planner has no `sheet`.
+
 ## How sure it is
 
 **Proved,** about the dates and appointments, once the planner file has been read:
@@ -152,8 +175,11 @@ before it's written as SVG.
 before it's written as HTML.
 - The grid stays on the sheet and is centered, to a micrometer. No grid that fits, either way round,
   has more places, and a sheet is only refused if none fits. It's only landscape if that holds more.
-- The fewest sheets are used, and each page is on them exactly once. Each even page is exactly behind
-  the page before it, holes on holes.
+- The fewest sheets are used, and each page of the planner, or of the reprint, is on them exactly once.
+  Each even page is exactly behind the page before it, holes on holes.
+- Once its list has been read, a reprint has every page that you list, the other side of each, and no
+  other page. It's refused just if there's no `sheet`, or a page is beyond the last.
+- The ranges for its third line have exactly its pages. They rise, and no two could be joined.
 - Cut and piled up, from left to right and then down, the pages are in order.
 - Each place is the size of a page, no two overlap, and no writing area lies in the printer's margin.
 - No cut mark touches a page.
@@ -186,13 +212,15 @@ shared folders, so would one that creates a page's file just as that page is sav
 - That Chromium prints it to a PDF at actual size, with no extra sides. No other browser has been
   tried, and no real printer.
 - What the run says about the sheets, and which edge it says to turn them on.
+- Reading the list for `--reprint`, writing out the third line, and that a reprint that's refused
+  changes nothing.
 - That a change or a new name breaks a seal, which names count as a page's, and that links are spared.
 - That saving never mixes two planners, even if it's cut short or two runs share a folder.
 
 test/read_back.py makes random planners, with every kind of repeat and any first weekday. It reads the
 dates, boxes, names, times, lists and months from the saved files, and compares them with Python's
-calendar. test/read_sheets.py cuts up and piles the sheets for random sizes, and test/print.py measures
-what Chromium prints.
+calendar. test/read_sheets.py cuts up and piles the sheets for random sizes and random reprints, and
+test/print.py measures what Chromium prints.
 
 Text is measured as Helvetica, Arial or Liberation Sans. Beyond ASCII its width is an estimate, which
 is tested to leave room for emoji and for Liberation Sans. A script that needs another font may come
