@@ -146,26 +146,29 @@ that runs backwards or a page beyond the last, or if the planner has no `sheet`.
 
 ## How sure it is
 
-**Proved,** about the dates and appointments, once the planner file has been read:
+Every proof starts from what was read from your planner file and the command line. The reading itself
+is only tested, and so is the command that passes one step's answer to the next.
+
+**Proved,** about the dates and appointments:
 - A repeat falls on the dates that it asks for and no others, within its `from`, `until` and `except`.
   The last Friday of a month is a Friday with no later one in that month, and every month has exactly
-  one. A second Tuesday is the second by counting.
-- A date's agenda has each appointment that falls on it, the morning of each that began the night
-  before, and nothing else. An overnight appointment's two parts add up to its length, and its evening
-  carries the time when it really ends.
+  one. The second Tuesday has just one Tuesday before it in its month.
+- A date gets each appointment that falls on it, the morning of each that began the night before, and
+  nothing else. An overnight appointment's two parts add up to its length, and its real end isn't lost
+  when it's divided at midnight.
 
 **Proved,** about the pages. These proofs stop at a page's list of boxes, lines and labels, just
 before it's written as SVG.
 - Each date in the range has exactly one column in the weekly pages, and no other date has one. Each
   week starts on the day that you chose, and its weekdays run in order.
 - That column is headed by the date's number and its true weekday. It has a box for each of that
-  date's timed appointments, and for its all-day ones, or for just the first if there are over two.
-  A weekly page has no other dates or appointment boxes.
-- A timed box starts at its time on the page's scale, and its height is its minutes times the scale.
+  date's appointments, except that of three or more all-day ones, only the first has a box. A weekly
+  page has no other dates or appointment boxes.
+- A timed box starts at its time on the page's scale, and is as tall as the appointment is long.
   The scale takes in all of the page's boxes and ends within the writing area, and each hour that's
   labeled is at its true height. Appointments that overlap lie side by side.
-- An appointment is only entered in a week's list under a weekday that it's on in that week. Wording
-  the entries and dividing them among pages is only tested.
+- An appointment is only picked for a week's list with weekdays that it's on in that week. Writing out
+  the list, with those weekdays, and dividing it among pages is only tested.
 - The two halves of a week or a month are on an even page and the next one, so they face each other.
   The number of pages is even.
 - A page's writing area is at least 2 mm from every hole, and the left and right ones mirror each
@@ -173,13 +176,14 @@ before it's written as SVG.
 
 **Proved,** about the sheets. These proofs stop at the list of pages and places for each side, just
 before it's written as HTML.
-- The grid stays on the sheet and is centered, to a micrometer. No grid that fits, either way round,
-  has more places, and a sheet is only refused if none fits. It's only landscape if that holds more.
+- The grid of pages stays on the sheet and is centered, to a micrometer. No grid that fits, either way
+  round, holds more pages, and a sheet is only refused if none fits. It's only landscape if that holds
+  more.
 - The fewest sheets are used, and each page of the planner, or of the reprint, is on them exactly once.
   Each even page is exactly behind the page before it, holes on holes.
-- Once its list has been read, a reprint has every page that you list, the other side of each, and no
-  other page. It's refused just if there's no `sheet`, or a page is beyond the last.
-- The ranges for its third line have exactly its pages. They rise, and no two could be joined.
+- A reprint has every page that you list, the other side of each, and no other page. It's refused if
+  there's no `sheet` or a page is beyond the last, and any other valid list is accepted.
+- The ranges in "It holds pages" are exactly the reprint's pages. They rise, and no two could be joined.
 - Cut and piled up, from left to right and then down, the pages are in order.
 - Each place is the size of a page, no two overlap, and no writing area lies in the printer's margin.
 - No cut mark touches a page.
@@ -195,7 +199,8 @@ the removal would still lose its change. On a disk that can't claim a name in on
 shared folders, so would one that creates a page's file just as that page is saved.
 
 **Only tested:**
-- Reading the planner file, from its words to a repeat, and that a decimal comma is refused.
+- Reading the planner file: its sizes, holes, dates, times and repeats, and that a decimal comma is
+  refused.
 - Which appointments get a warning.
 - That every name is printed in full, in its own box or in the week's list, under the right days.
 - That the times in the boxes, the lists and the months are the appointment's own.
@@ -212,10 +217,12 @@ shared folders, so would one that creates a page's file just as that page is sav
 - That Chromium prints it to a PDF at actual size, with no extra sides. No other browser has been
   tried, and no real printer.
 - What the run says about the sheets, and which edge it says to turn them on.
-- Reading the list for `--reprint`, writing out the third line, and that a reprint that's refused
+- Reading the list for `--reprint`, writing out "It holds pages", and that a reprint that's refused
   changes nothing.
-- That a change or a new name breaks a seal, which names count as a page's, and that links are spared.
-- That saving never mixes two planners, even if it's cut short or two runs share a folder.
+- That a page you've changed or renamed is kept, which needs the change to break its seal. Also that
+  the seal is checked a second time, which names count as a page's, and that links are spared.
+- That every page is saved, with its seal, and that saving never mixes two planners, even if it's cut
+  short or two runs share a folder.
 
 test/read_back.py makes random planners, with every kind of repeat and any first weekday. It reads the
 dates, boxes, names, times, lists and months from the saved files, and compares them with Python's
