@@ -1,9 +1,7 @@
 # Notes
 
 ## Open questions
-- Should `--reprint` print the other side of a leaf when I list just one side? The ticket doesn't say.
-  It does, since the new leaf replaces the old one and rule 10 has to hold. So `22-23` gives pages
-  21-24, and the third line says so.
+None.
 
 ## Rules that must always hold
 1. Every date in my range is on the weekly pages exactly once, under its correct weekday.
@@ -22,6 +20,7 @@
 12. No page on a sheet is scaled or overlaps another, and no writing space lies in my printer's margin.
 13. Every page that I list for `--reprint` is on the sheets, and looks just as in its own file.
 14. The third line that a reprint prints names exactly the pages that are on the sheets.
+15. `--reprint` prints both sides of a leaf, even if I list just one, since the new leaf replaces the old.
 
 ## Other rules
 - A month's spread comes just before the first week that has one of its dates. A week that's in two
