@@ -530,3 +530,43 @@ test "a reprint that's refused says why, and nothing is saved or removed" with s
     expect (eight_pages(), saved("pages/sheets.html")) == before
   })
 }
+
+const year_on_a4 = "dates: 2027\n{paper}sheet: A4\n"
+
+// Returns `year_on_a4` with short calls on 1-5 March, whose names go in that week's list.
+fn with_calls(count: Int) -> Text {
+  var file = copy year_on_a4
+  for index in 0..count {
+    start = 9 * 60 + index / 5 * 30
+    times = "{written(start)}-{written(start + 5)}"
+    file.add("2027-03-0{index % 5 + 1} | {times} | Call number {index + 1}\n")
+  }
+
+  file
+}
+
+fn run_planner(file: Str, options: Str = "") -> CommandResult {
+  write_file("p.txt", file)
+  run_command("p.txt --out pages {options}")
+}
+
+fn one_sheet(page_count: Int, held: Str) -> Text {
+  "Saved {page_count} pages, and sheets.html with 1 sheet, 3 pages to a side.\n"
+    + "Print it at actual size, on both sides, turning over on the short edge.\n"
+    + "It holds pages {held}.\n"
+}
+
+fn count_warning(had: Int, has: Int) -> Text {
+  "planner: warning: the planner had {had} pages and now has {has}, so pages may have moved\n"
+}
+
+test "a reprint warns if a week's list has gained or lost a page" with scenarios {
+  set_time_limit(120s)
+  with_tool(() => {
+    expect run_planner(with_calls(20)).stderr == ""
+    expect run_planner(with_calls(31), "--reprint 26-27")
+      == CommandResult { stdout: one_sheet(134, "25-28"), stderr: count_warning(132, 134) }
+    expect run_planner(with_calls(20), "--reprint 24-28")
+      == CommandResult { stdout: one_sheet(132, "23-28"), stderr: count_warning(134, 132) }
+  })
+}
