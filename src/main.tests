@@ -1,6 +1,8 @@
 // These tests run the real main on a simulated machine.
 import sim
-import server/scenarios { CommandResult, check_concurrent, read_file, run_command, write_file }
+import server/scenarios {
+  CommandResult, check_concurrent, read_file, remove_file, run_command, write_file,
+}
 import ./samples { MinuteOfDay, written }
 
 const paper = "page: 95 x 171 mm\nholes: 22, 149 mm\nhole inset: 6 mm\n"
@@ -568,5 +570,61 @@ test "a reprint warns if a week's list has gained or lost a page" with scenarios
       == CommandResult { stdout: one_sheet(134, "25-28"), stderr: count_warning(132, 134) }
     expect run_planner(with_calls(20), "--reprint 24-28")
       == CommandResult { stdout: one_sheet(132, "23-28"), stderr: count_warning(134, 132) }
+  })
+}
+
+type DayInMarch = Int where 1 <= it <= 15
+type ShortPageNumber = Int where 1 <= it <= 12
+
+// A planner of 6 to 10 pages, from 1 March.
+data ShortPlanner { last_day: DayInMarch }
+
+fn ShortPlanner.file(self) -> Text {
+  "dates: 2027-03-01 to 2027-03-{@last_day.zero_pad(2)}\n{paper}sheet: A4\n"
+}
+
+fn page_file(number: Int) -> Text { "pages/page-{number.zero_pad(3)}.svg" }
+
+// Returns a short planner's pages, by their numbers.
+fn short_pages() -> Map<Int, Text> {
+  var found = Map<Int, Text>()
+  for number in 1..=12 {
+    if read_file(page_file(number)) is some(page) { found[number] = page }
+  }
+
+  found
+}
+
+test "a reprint's warnings say just how the folder's pages changed" (
+  earlier: ShortPlanner,
+  lost: List<ShortPageNumber>,
+  now: ShortPlanner,
+) with scenarios {
+  set_time_limit(120s)
+  with_tool(() => {
+    expect run_planner(earlier.file()).exit_code == 0
+    for number in lost {
+      if read_file(page_file(number)) is not none { remove_file(page_file(number)) }
+    }
+
+    before = short_pages()
+    run = run_planner(now.file(), "--reprint 1")
+    after = short_pages()
+    var expected = ""
+    if before.keys().max() is some(highest) and highest != after.size {
+      expected.add(count_warning(highest, after.size))
+    }
+
+    expect run.exit_code == 0 and run.stderr == expected
+  })
+}
+
+test "there's no such warning without --reprint, or without earlier pages" with scenarios {
+  with_tool(() => {
+    expect run_command("june-a4.txt -o pages --reprint 1").stderr == ""
+    expect run_command("week-a4.txt -o pages").stderr == ""
+    for number in 1..=6 { remove_file(page_file(number)) }
+    expect read_file("pages/sheets.html") is not none
+    expect run_command("june-a4.txt -o pages --reprint 1").stderr == ""
   })
 }
