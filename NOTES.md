@@ -21,6 +21,7 @@ None.
 13. Every page that I list for `--reprint` is on the sheets, and looks just as in its own file.
 14. The third line that a reprint prints names exactly the pages that are on the sheets.
 15. `--reprint` prints both sides of a leaf, even if I list just one, since the new leaf replaces the old.
+16. A reprint warns me if the folder's highest earlier page number isn't the new count of pages.
 
 ## Other rules
 - A month's spread comes just before the first week that has one of its dates. A week that's in two

@@ -139,7 +139,10 @@ and 3, read the first three that it names. A run without `--reprint` brings back
 sheets.
 
 The numbers are those of the planner as it is now. If a change adds or removes pages, such as those
-that a busy week's list goes on to, the later pages have other numbers than the ones in your binder.
+that a busy week's list goes on to, the later pages have other numbers than the ones in your binder. So
+a reprint warns if the highest page number that it found in the folder isn't the new count:
+
+    planner: warning: the planner had 132 pages and now has 134, so pages may have moved
 
 The run exits with 2 and changes nothing if the list is empty or isn't understood, has page 0, a range
 that runs backwards or a page beyond the last, or if the planner has no `sheet`.

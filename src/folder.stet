@@ -21,11 +21,13 @@ fn page_name(number: Int, count: Int) -> Text {
 
 // Many disks ignore case, so a name in capitals could be in a page's way too.
 fn is_page_name(name: Str) -> Bool {
-  lower = name.lower_ascii()
-  if lower == sheets_name { return true }
+  name.equals_no_case_ascii(sheets_name) or page_number(name) is not none
+}
 
-  number = lower.strip_prefix("page-")?.strip_suffix(".svg") else return false
-  number.size >= 3 and number.bytes.all(byte => byte.is_digit())
+fn page_number(name: Str) -> Size? {
+  lower = name.lower_ascii()
+  digits = try lower.strip_prefix("page-")?.strip_suffix(".svg")
+  if digits.size >= 3 { digits.parse_size_clamped() } else { none }
 }
 
 fn page_path(folder: Path, name: Str) -> Path { "{folder}/{name}" }
@@ -82,8 +84,9 @@ fn earlier_pages(folder: Path) -> List<Text> {
   names
 }
 
-// Saves `count` pages, and then any sheets. `page` returns the one at an index.
-pub fn save(folder: Path, count: Size, sheets: Str?, page: fn(Size) -> Text) {
+// Saves `count` pages, and then any sheets. `page` returns the one at an index. Returns the highest
+// number among the pages that they replaced, if there were any.
+pub fn save(folder: Path, count: Size, sheets: Str?, page: fn(Size) -> Text) -> Size? {
   // A file is only removed if it was read, and had the seal for its name and its contents.
   claim before io.remove(path, _) {
     any name: Text {
@@ -122,6 +125,8 @@ pub fn save(folder: Path, count: Size, sheets: Str?, page: fn(Size) -> Text) {
   if sheets is some(html) {
     io.save_new(page_path(folder, sheets_name), seal.sealed(sheets_name, html))
   }
+
+  earlier.filter_map(name => page_number(name)).max()
 }
 
 expect page_name(7, 132) == "page-007.svg" and page_name(7, 1000) == "page-0007.svg"

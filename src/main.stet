@@ -47,6 +47,14 @@ fn print_warnings(planner: Planner) {
   }
 }
 
+fn print_reprint_warnings(earlier_count: Size?, count: Size) {
+  if earlier_count is some(had) and had != count {
+    io.print_error(
+      "planner: warning: the planner had {had} pages and now has {count}, so pages may have moved"
+    )
+  }
+}
+
 fn counted(count: Int, noun: Str) -> Text {
   if count == 1 { "1 {noun}" } else { "{count} {noun}s" }
 }
@@ -89,7 +97,7 @@ fn main() -> u8 {
   }
 
   html = sheets.map(stack => pages.to_html(planner, book, stack))
-  folder.save(
+  earlier_count = folder.save(
     options.out.path(),
     book.pages.size,
     html,
@@ -104,6 +112,7 @@ fn main() -> u8 {
     return report(3, "couldn't save the pages: {reason}")
   }
 
+  if is_reprint { print_reprint_warnings(earlier_count, book.pages.size) }
   print_summary(book.pages.size, sheets, is_reprint)
   0
 }
