@@ -562,14 +562,34 @@ fn count_warning(had: Int, has: Int) -> Text {
   "planner: warning: the planner had {had} pages and now has {has}, so pages may have moved\n"
 }
 
+fn changed_warning(pages: Str) -> Text {
+  "planner: warning: these pages have changed too, and aren't on the sheets: {pages}\n"
+}
+
 test "a reprint warns if a week's list has gained or lost a page" with scenarios {
   set_time_limit(120s)
   with_tool(() => {
     expect run_planner(with_calls(20)).stderr == ""
-    expect run_planner(with_calls(31), "--reprint 26-27")
-      == CommandResult { stdout: one_sheet(134, "25-28"), stderr: count_warning(132, 134) }
-    expect run_planner(with_calls(20), "--reprint 24-28")
-      == CommandResult { stdout: one_sheet(132, "23-28"), stderr: count_warning(134, 132) }
+    expect run_planner(with_calls(31), "--reprint 26-27") == CommandResult {
+      stdout: one_sheet(134, "25-28"),
+      stderr: count_warning(132, 134) + changed_warning("24, 29-134"),
+    }
+
+    expect run_planner(with_calls(20), "--reprint 24-28") == CommandResult {
+      stdout: one_sheet(132, "23-28"),
+      stderr: count_warning(134, 132) + changed_warning("29-132"),
+    }
+  })
+}
+
+test "a reprint names the month and the list that still have the old time, once" with scenarios {
+  set_time_limit(120s)
+  with_tool(() => {
+    moved = "{year_on_a4}2027-03-04 | 15:00-15:05 | Call the bank"
+    expect run_planner("{year_on_a4}2027-03-04 | 10:00-10:05 | Call the bank").stderr == ""
+    expect run_planner(moved, "--reprint 27")
+      == CommandResult { stdout: one_sheet(132, "27-28"), stderr: changed_warning("25-26") }
+    expect run_planner(moved, "--reprint 27") == CommandResult { stdout: one_sheet(132, "27-28") }
   })
 }
 
