@@ -1,5 +1,6 @@
 // These tests run the real main on a simulated machine.
 import sim
+import tasks
 import server/scenarios {
   CommandResult, check_concurrent, read_file, remove_file, run_command, write_file,
 }
@@ -595,12 +596,19 @@ test "a reprint names the month and the list that still have the old time, once"
 
 type DayInMarch = Int where 1 <= it <= 15
 type ShortPageNumber = Int where 1 <= it <= 12
+type ListedPage = Int where 1 <= it <= 6
 
 // A planner of 6 to 10 pages, from 1 March.
-data ShortPlanner { last_day: DayInMarch }
+data ShortPlanner { last_day: DayInMarch, call: DayInMarch? = none, is_titled: Bool = false }
 
 fn ShortPlanner.file(self) -> Text {
-  "dates: 2027-03-01 to 2027-03-{@last_day.zero_pad(2)}\n{paper}sheet: A4\n"
+  var file = "dates: 2027-03-01 to 2027-03-{@last_day.zero_pad(2)}\n{paper}sheet: A4\n"
+  if @is_titled { file.add("title: March\n") }
+  if @call is some(day) and day <= @last_day {
+    file.add("2027-03-{day.zero_pad(2)} | 10:00-10:05 | Call the bank\n")
+  }
+
+  file
 }
 
 fn page_file(number: Int) -> Text { "pages/page-{number.zero_pad(3)}.svg" }
@@ -615,10 +623,25 @@ fn short_pages() -> Map<Int, Text> {
   found
 }
 
+// Writes rising numbers as the warning has them, as in "24, 29-134".
+fn as_runs(pages: [Int]) -> Text {
+  var text = ""
+  for page in pages {
+    if not pages.has(page - 1) {
+      text.add(if text.is_empty() { "{page}" } else { ", {page}" })
+    } else if not pages.has(page + 1) {
+      text.add("-{page}")
+    }
+  }
+
+  text
+}
+
 test "a reprint's warnings say just how the folder's pages changed" (
   earlier: ShortPlanner,
   lost: List<ShortPageNumber>,
   now: ShortPlanner,
+  listed: ListedPage,
 ) with scenarios {
   set_time_limit(120s)
   with_tool(() => {
@@ -628,14 +651,39 @@ test "a reprint's warnings say just how the folder's pages changed" (
     }
 
     before = short_pages()
-    run = run_planner(now.file(), "--reprint 1")
+    run = run_planner(now.file(), "--reprint {listed}")
     after = short_pages()
     var expected = ""
     if before.keys().max() is some(highest) and highest != after.size {
       expected.add(count_warning(highest, after.size))
     }
 
+    printed = printed_sides().flat_map(side => copy side)
+    stale =
+      after.keys().filter(page => before.get(page) != after.get(page) and not printed.has(page))
+    if not before.is_empty() and not stale.is_empty() {
+      expected.add(changed_warning(as_runs(stale)))
+    }
+
     expect run.exit_code == 0 and run.stderr == expected
+  })
+}
+
+test "the order in which I list the holes doesn't change a page, but moving one does"
+    with scenarios {
+  with_tool(() => {
+    (holes, stderr) = each<(Str, Text)>(("149, 22 mm", ""), ("22, 148 mm", changed_warning("3-6")))
+    expect run_planner(first_week_of_march("22, 149 mm", "sheet: A4")).exit_code == 0
+    expect run_planner(first_week_of_march(holes, "sheet: A4"), "--reprint 1").stderr == stderr
+  })
+}
+
+test "of two reprints at once, just the first finds the change" with scenarios {
+  with_tool(() => {
+    expect run_command("week-a4.txt -o pages").exit_code == 0
+    runs = tasks.map([1, 2], _ => run_command("june-a4.txt -o pages --reprint 1"))
+    expect runs.map(run => run.stderr).sorted()
+      == ["", count_warning(6, 8) + changed_warning("3-8")]
   })
 }
 
