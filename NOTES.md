@@ -22,6 +22,8 @@ None.
 14. The third line that a reprint prints names exactly the pages that are on the sheets.
 15. `--reprint` prints both sides of a leaf, even if I list just one, since the new leaf replaces the old.
 16. A reprint warns me if the folder's highest earlier page number isn't the new count of pages.
+17. In a folder with earlier pages, a reprint's warning names every changed page that isn't on the
+    sheets, and no other.
 
 ## Other rules
 - A month's spread comes just before the first week that has one of its dates. A week that's in two
@@ -64,6 +66,10 @@ None.
 - That list isn't understood if it has an empty item, as in `21,`, or a space inside one, as in `21 - 26`.
 - A mistake in how that list is written is reported before the planner file is read. A missing `sheet`
   is reported before a page that's beyond the last.
+- A reprint's two warnings come after all others, with the count's first, and only once all is saved.
+  `sheets.html` isn't an earlier page for them.
+- A page hasn't changed if just its file's name has, as at 1,000 pages, or the order of `holes`. If the
+  folder has two files with its number, it has changed if it differs from either.
 - `sheets.html` counts as a page in rule 7 and in the rules below, with or without `sheet`. It's saved
   last, so it's only there if all of its pages were saved.
 - A run removes the earlier pages before it saves its own, so one that's cut short leaves pages

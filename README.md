@@ -144,6 +144,17 @@ a reprint warns if the highest page number that it found in the folder isn't the
 
     planner: warning: the planner had 132 pages and now has 134, so pages may have moved
 
+One appointment can be on several pages, such as its week, that week's list and its month. So a reprint
+also names each page that isn't on the sheets, and is new or drawn differently from the folder's earlier
+page of that number:
+
+    planner: warning: these pages have changed too, and aren't on the sheets: 24, 29-134
+
+To bring the binder up to date, run it again with those pages added to your list. **The run knows your
+folder and not your binder.** Every run saves all of the pages, so after any run, with or without
+`--reprint`, the same change isn't reported again. A folder with no earlier pages gets neither warning,
+and nor does a run without `--reprint`.
+
 The run exits with 2 and changes nothing if the list is empty or isn't understood, has page 0, a range
 that runs backwards or a page beyond the last, or if the planner has no `sheet`.
 

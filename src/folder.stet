@@ -1,6 +1,7 @@
 // Saves the pages in a folder, in place of any from an earlier run. The file of sheets is looked
 // after just as a page is, so it counts as one here.
 import io
+import ./changes { Changes }
 import ./seal
 import ./svg
 
@@ -50,12 +51,15 @@ spec fn has_every_page(names: [Text], entries: [io.Entry]) -> Bool {
   }
 }
 
-fn check_seal(folder: Path, name: Str) {
+// Returns the file's contents.
+fn check_seal(folder: Path, name: Str) -> List<u8> {
   contents = io.read(page_path(folder, name))
   if not seal.is_intact(name, contents) {
     is_a_page = contents.contains(svg.signature)
     fail ForeignFile { name, objection: if is_a_page { :broken_seal } else { :not_a_page } }
   }
+
+  contents
 }
 
 // Returns the names of the pages that are in the folder already.
@@ -77,16 +81,15 @@ fn earlier_pages(folder: Path) -> List<Text> {
     if not is_page_name(name) { continue }
     if entry.stat.kind != :file { fail ForeignFile { name, objection: :not_a_page } }
 
-    check_seal(folder, name)
+    _ = check_seal(folder, name)
     names.push(name)
   }
 
   names
 }
 
-// Saves `count` pages, and then any sheets. `page` returns the one at an index. Returns the highest
-// number among the pages that they replaced, if there were any.
-pub fn save(folder: Path, count: Size, sheets: Str?, page: fn(Size) -> Text) -> Size? {
+// Saves `count` pages, and then any sheets. `page` returns the one at an index.
+pub fn save(folder: Path, count: Size, sheets: Str?, page: fn(Size) -> Text) -> Changes {
   // A file is only removed if it was read, and had the seal for its name and its contents.
   claim before io.remove(path, _) {
     any name: Text {
@@ -110,23 +113,30 @@ pub fn save(folder: Path, count: Size, sheets: Str?, page: fn(Size) -> Text) -> 
 
   // The old pages all go first, so that a run that's cut short can't leave a mix of two planners.
   earlier = earlier_pages(folder)
+  var changes = Changes {}
   for at, name in earlier {
     invariant were_removed(folder, earlier[..at])
 
-    check_seal(folder, name)  // An editor doesn't wait for the lock, and may have saved since.
+    // An editor doesn't wait for the lock, and may have saved since.
+    contents = check_seal(folder, name)
     io.remove(page_path(folder, name))
+    if page_number(name) is some(number) {
+      fingerprint = svg.fingerprint(seal.unsealed(name, contents))
+      _ = changes.earlier.get_or_insert(number, []).push_unique(fingerprint)
+    }
   }
 
   for index in 0..count {
-    name = page_name(index + 1, count)
-    io.save_new(page_path(folder, name), seal.sealed(name, page(index)))
+    (name, drawing) = (page_name(index + 1, count), page(index))
+    io.save_new(page_path(folder, name), seal.sealed(name, drawing))
+    changes.saved.push(svg.fingerprint(drawing))
   }
 
   if sheets is some(html) {
     io.save_new(page_path(folder, sheets_name), seal.sealed(sheets_name, html))
   }
 
-  earlier.filter_map(name => page_number(name)).max()
+  changes
 }
 
 expect page_name(7, 132) == "page-007.svg" and page_name(7, 1000) == "page-0007.svg"

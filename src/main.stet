@@ -6,6 +6,7 @@ import cli
 import io
 import system
 import ./appointments
+import ./changes { Changes }
 import ./clock { clock_time }
 import ./folder
 import ./page_list
@@ -47,10 +48,19 @@ fn print_warnings(planner: Planner) {
   }
 }
 
-fn print_reprint_warnings(earlier_count: Size?, count: Size) {
-  if earlier_count is some(had) and had != count {
+fn print_reprint_warnings(changes: Changes, sheets: Stack) {
+  if changes.other_count() is some(had) {
     io.print_error(
-      "planner: warning: the planner had {had} pages and now has {count}, so pages may have moved"
+      "planner: warning: the planner had {had} pages and now has {changes.saved.size}, "
+        + "so pages may have moved"
+    )
+  }
+
+  left_out = changes.left_out(sheets)
+  if not left_out.is_empty() {
+    io.print_error(
+      "planner: warning: these pages have changed too, and aren't on the sheets: "
+        + page_list.written(left_out)
     )
   }
 }
@@ -68,8 +78,7 @@ fn print_summary(page_count: Int, sheets: Stack?, is_reprint: Bool) {
   Console.print("Saved {page_count} pages, and sheets.html with {used}, {places} to a side.")
   Console.print("Print it at actual size, on both sides, turning over on the {edge} edge.")
   if is_reprint {
-    ranges = reprint.held_pages(stack).map(run => "{run.first}-{run.last}").join(", ")
-    Console.print("It holds pages {ranges}.")
+    Console.print("It holds pages {page_list.written(reprint.held_pages(stack))}.")
   }
 }
 
@@ -97,7 +106,7 @@ fn main() -> u8 {
   }
 
   html = sheets.map(stack => pages.to_html(planner, book, stack))
-  earlier_count = folder.save(
+  changes = folder.save(
     options.out.path(),
     book.pages.size,
     html,
@@ -112,7 +121,7 @@ fn main() -> u8 {
     return report(3, "couldn't save the pages: {reason}")
   }
 
-  if is_reprint { print_reprint_warnings(earlier_count, book.pages.size) }
+  if is_reprint and sheets is some(stack) { print_reprint_warnings(changes, stack) }
   print_summary(book.pages.size, sheets, is_reprint)
   0
 }

@@ -5,6 +5,7 @@ import server/scenarios {
   CommandResult, check_concurrent, read_file, remove_file, run_command, write_file,
 }
 import ./samples { MinuteOfDay, written }
+import ./seal
 
 const paper = "page: 95 x 171 mm\nholes: 22, 149 mm\nhole inset: 6 mm\n"
 const saved_six = "Saved 6 pages. Print them at actual size, on both sides.\n"
@@ -675,6 +676,17 @@ test "the order in which I list the holes doesn't change a page, but moving one 
     (holes, stderr) = each<(Str, Text)>(("149, 22 mm", ""), ("22, 148 mm", changed_warning("3-6")))
     expect run_planner(first_week_of_march("22, 149 mm", "sheet: A4")).exit_code == 0
     expect run_planner(first_week_of_march(holes, "sheet: A4"), "--reprint 1").stderr == stderr
+  })
+}
+
+test "a page that's in the folder under two names has changed if either differs" with scenarios {
+  with_tool(() => {
+    expect run_command("week-a4.txt -o pages").exit_code == 0
+    page = saved("pages/page-004.svg").cut_text("<!--").0 + ""
+    (other, stderr) =
+      each<(Text, Text)>((page, ""), (page.replace("January", "June"), changed_warning("4")))
+    write_file("pages/page-0004.svg", seal.sealed("page-0004.svg", other))
+    expect run_command("week-a4.txt -o pages --reprint 1").stderr == stderr
   })
 }
 

@@ -1,4 +1,4 @@
-// Reads a list of pages, such as "21-26,41,42".
+// Reads and writes a list of pages, such as "21-26,41,42".
 import ./values { Mistake, expected }
 
 // Page numbers, with both ends included.
@@ -20,4 +20,24 @@ pub fn parse(text: Str) -> List<PageRange> {
 fn ends(item: Str) -> (Size, Size)? {
   (first, last) = item.cut('-')
   (try first.parse_size_clamped(), try (last else first).parse_size_clamped())
+}
+
+// Adds later pages to a list, as part of its last range if they follow on from that.
+pub fn extend(edit ranges: List<PageRange>, later: PageRange) {
+  if ranges.last() is some(range) and range.last + 1 == later.first {
+    ranges[ranges.size - 1] = PageRange { first: range.first, last: later.last }
+  } else {
+    ranges.push(later)
+  }
+}
+
+// Returns a list as in "24, 29-134".
+pub fn written(ranges: [PageRange]) -> Text {
+  ranges
+    .map(range => if range.first == range.last {
+      "{range.first}"
+    } else {
+      "{range.first}-{range.last}"
+    })
+    .join(", ")
 }

@@ -62,12 +62,7 @@ pub fn held_pages(stack: Stack) -> List<PageRange> {
   for at, leaf in stack.leaves {
     invariant if runs.last() is some(run) { at > 0 and run.last == 2 * stack.leaves[at - 1] + 2 }
 
-    (front, back) = (2 * leaf + 1, 2 * leaf + 2)
-    if runs.last() is some(run) and run.last + 1 == front {
-      runs[runs.size - 1] = PageRange { first: run.first, last: back }
-    } else {
-      runs.push(PageRange { first: front, last: back })
-    }
+    page_list.extend(edit runs, PageRange { first: 2 * leaf + 1, last: 2 * leaf + 2 })
   }
 
   runs

@@ -15,6 +15,11 @@ pub fn is_intact(name: Str, contents: [u8]) -> Bool {
   page_size >= 0 and contents == sealed(name, contents[..page_size])
 }
 
+// Returns the page that's in an intact file.
+pub fn unsealed(name: Str, contents: [u8]) -> [u8] {
+  contents[..contents.size - seal(name, []).size]
+}
+
 // So the next run can always replace what this one saves.
 pub proof fn a_sealed_page_is_intact(name: Str, page: [u8]) {
   claim is_intact(name, sealed(name, page))

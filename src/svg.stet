@@ -1,5 +1,6 @@
 // Writes a page as SVG, in which one unit is a millimeter.
 import markup
+import sha256
 import ./binder { Binder, Side }
 import ./geometry { Rect, in_mm }
 import ./marks { Label, Mark }
@@ -38,6 +39,20 @@ pub fn nested_page(paper: Binder, side: Side, marks: [Mark], number: Int, x: Int
     </svg>
 
     """
+}
+
+// Two pages have the same one if they're drawn alike.
+pub data Fingerprint { digest: [u8; 32] }
+
+// The holes are written in the planner file's order, which doesn't show, so it's left out.
+pub fn fingerprint(document: [u8]) -> Fingerprint {
+  var hash = sha256.Sha256(), holes = List<[u8]>()
+  for line in document.split('\n') {
+    if line.starts_with(`<circle class="hole"`) { holes.push(line) } else { hash.add(line) }
+  }
+
+  for line in holes.sorted() { hash.add(line) }
+  Fingerprint { digest: hash.digest() }
 }
 
 fn guides(paper: Binder, side: Side) -> Html {

@@ -1,0 +1,32 @@
+// Compares the pages that a run saved with those that it replaced.
+import ./page_list { PageRange }
+import ./stack { Stack }
+import ./svg { Fingerprint }
+
+// `earlier` goes by the page's number. Two files can have one number, as page-007.svg and
+// page-0007.svg do. `saved` is in order, from page 1.
+pub data Changes { earlier: Map<Size, List<Fingerprint>> = Map(), saved: List<Fingerprint> = [] }
+
+// Returns the highest earlier page number, unless that's the new count or there were no pages.
+pub fn Changes.other_count(self) -> Size? {
+  highest = try @earlier.keys().max()
+  if highest == @saved.size { none } else { highest }
+}
+
+// Returns the pages that are new or drawn differently, and aren't on these sheets. There are none
+// if the folder had no pages to compare with.
+pub fn Changes.left_out(self, sheets: Stack) -> List<PageRange> {
+  if @earlier.is_empty() { return [] }
+
+  printed = Set.of(sheets.leaves)
+  var runs = List<PageRange>()
+  for index, fingerprint in @saved {
+    page = index + 1
+    is_the_same = @earlier.get(page) is some(found) and found == [fingerprint]
+    if not is_the_same and not printed.has(index / 2) {
+      page_list.extend(edit runs, PageRange { first: page, last: page })
+    }
+  }
+
+  runs
+}
