@@ -708,3 +708,31 @@ test "there's no such warning without --reprint, or without earlier pages" with 
     expect run_command("june-a4.txt -o pages --reprint 1").stderr == ""
   })
 }
+
+fn skip_warning(title: Str, day: Int) -> Text {
+  "planner: warning: '{title}' skips months with no day {day}; 'last day' doesn't\n"
+}
+
+test "a numbered day that skips a month gets a warning, after those about the clock"
+    with scenarios {
+  with_tool(() => {
+    lines = """
+      day 31 of each month | all day | Rent
+      day 30 of each month except 2027-02-28 | all day | Gas
+      day 29 of each month from 2027-03-01 | all day | Water
+      fifth Friday of each month | 9:00-10:00 | Club
+      day 31 of Jan and Jul | all day | Tax
+      every 29 February | all day | Leap day
+      day 30 of each month until 2027-02-28 | 12:30-1:30 | Lunch
+      """
+    expect run_planner("{year_on_a4}{lines}") == CommandResult {
+      stdout: "Saved 132 pages, and sheets.html with 22 sheets, 3 pages to a side.\n"
+        + "Print it at actual size, on both sides, turning over on the short edge.\n",
+      stderr: long_day_warning("Lunch", "12:30", "1:30")
+        + skip_warning("Rent", 31)
+        + skip_warning("Leap day", 29)
+        + skip_warning("Lunch", 30)
+        + "planner: warning: 'Leap day' isn't on any of the planner's dates\n",
+    }
+  })
+}
