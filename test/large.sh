@@ -39,10 +39,11 @@ held=$(seq 2 4 "$last" | awk '{ printf "%s%d-%d", (NR > 1 ? ", " : ""), $1 - 1, 
 test "$(tail -n 1 out)" = "It holds pages $held."
 test "$(grep -c 'class="paper"' pages/sheets.html)" = $((2 * $(seq 2 4 "$last" | wc -l)))
 
-# At 1,000 pages every file gets a longer name, and so another seal, but is drawn as it was.
+# At 1,000 pages every file gets a longer name, and so another seal, but is drawn as it was. Just
+# September's spread, which gains six dates, and the pages for the added week have changed.
 echo 'sheet: A4' | make_planner '2027-01-01 to 2034-09-24'
 test -f pages/page-996.svg
 sed -i 's/2034-09-24/2034-10-01/' in
 "$PROGRAM" in --out pages --reprint 1 2> err
 test "$(cat err)" = "planner: warning: the planner had 996 pages and now has 1000, so pages may have moved
-planner: warning: these pages have changed too, and aren't on the sheets: 996-1000"
+planner: warning: these pages have changed too, and aren't on the sheets: 986-987, 996-1000"
