@@ -24,6 +24,7 @@ None.
 16. A reprint warns me if the folder's highest earlier page number isn't the new count of pages.
 17. In a folder with earlier pages, a reprint's warning names every changed page that isn't on the
     sheets, and no other.
+18. A repeat on a numbered day never skips a short month without telling me.
 
 ## Other rules
 - A month's spread comes just before the first week that has one of its dates. A week that's in two
@@ -35,12 +36,13 @@ None.
 - Appointments that only touch, such as 9:00-10:00 and 10:00-11:00, don't overlap.
 - An appointment can't start and end at the same time, and working hours can't pass midnight.
 - Times are those on the wall, so a change of the clocks doesn't change a box's height.
-- A repeat skips a month that has no such day: the 31st, a fifth Friday or 29 February.
 - Entries in a week's list share their weekdays if they have one name and their times read the same.
-- `from`, `until` and `except` go by the date on which an overnight appointment starts.
+- `from`, `until` and `except` go by the date on which an overnight appointment starts. So does the
+  warning about short months.
 - An appointment that's on none of the planner's dates gets a warning, and the pages are still saved.
 - Each line that may be on a 12-hour clock gets its own warning, even if it's on none of the dates.
-  Those come first, in the file's order.
+  Those come first, in the file's order. Then come those about short months, one for each line, and
+  then those about appointments that are on none of the dates.
 - The time scale covers whole hours, and is shaded outside the working hours. A week's scale grows to
   take in an appointment outside them, so that week's hours are shorter on paper.
 - Up to two all-day appointments go above a day's hours. If there are more, it shows the first and a

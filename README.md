@@ -70,6 +70,13 @@ and `22:00-6:00` ends the next morning. WHEN is like one of these:
 
 Any repeat may end with `from`, `until` and `except`, in that order. Both ends are included.
 
+A repeat skips a month that has no such day: the 29th, 30th or 31st, or a fifth Friday. For the end of
+every month, write `last day`. A numbered day, as in `day 31 of each month` or `every 29 February`, gets
+a warning if `last day` in its place would fall on one of your dates in a month that's too short. So
+`from`, `until` and `except` count. A fifth weekday gets no warning.
+
+    planner: warning: 'Rent' skips months with no day 31; 'last day' doesn't
+
 An overnight appointment has a box on each of its two dates. For `20:00-0:30`, the evening reads
 "20:00–0:30", even on the planner's last date, and the morning reads "until 0:30". The month has
 "20:00" and "–0:30". One that ends at midnight exactly reads "20:00–24:00". As for any

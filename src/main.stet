@@ -43,6 +43,13 @@ fn print_warnings(planner: Planner) {
     )
   }
 
+  for appointment in planner.appointments {
+    day = appointment.schedule.skipped_day(planner.range) else continue
+    io.print_error(
+      "planner: warning: '{appointment.title}' skips months with no day {day}; 'last day' doesn't"
+    )
+  }
+
   for title in appointments.unused(planner.appointments, planner.range) {
     io.print_error("planner: warning: '{title}' isn't on any of the planner's dates")
   }

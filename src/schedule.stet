@@ -64,6 +64,15 @@ pub fn Schedule.falls_on(self, date: Date) -> Bool {
   }
 }
 
+// Returns the number of its day, if `last day` in that day's place would fall on a date of the
+// range in a month that's too short for it.
+pub fn Schedule.skipped_day(self, range: DateRange) -> time.Day? {
+  :monthly(:numbered(day), months) = @repeat else return none
+  on_last_days = Schedule { ..self, repeat: :monthly(:last_day, months) }
+  dates = range.first.through(range.last)
+  if dates.any(date => date.day < day and on_last_days.falls_on(date)) { day } else { none }
+}
+
 // A month that has no such day, such as a 31st or a fifth Friday, is skipped.
 fn DayOfMonth.matches(self, date: Date) -> Bool {
   claim result == is_the(self, date)
