@@ -736,3 +736,19 @@ test "a numbered day that skips a month gets a warning, after those about the cl
     }
   })
 }
+
+// DejaVu Sans draws this name 22.6 mm long, or 19.2 mm at the smaller size. Its box is 18.4 mm wide
+// and 28.3 mm tall.
+test "an Armenian name that's too long for its box's width is turned to fit" with scenarios {
+  with_tool(() => {
+    lines = """
+      2027-03-05 | 10:00-12:00 | Աշխատատախտակ
+      2027-03-06 | 10:00-12:00 | Market
+      2027-03-07 | 10:00-12:00 | Աշխատատախտակ
+      """
+    expect run_planner(first_week_of_march("22, 149 mm", lines))
+      == CommandResult { stdout: saved_six }
+    names = saved("pages/page-005.svg").lines().filter(line => line.contains(">Աշխատատախտակ<"))
+    expect names.size == 2 and names.all(line => line.contains("rotate(-90"))
+  })
+}
