@@ -27,6 +27,27 @@ test "no character of the font is wider than it's measured" {
   expect letters.filter(c => c > '~' and unicode.is_letter(c) and width("{c}", 1000) < 700) == []
 }
 
+// The same for the Armenian and Georgian of DejaVu Sans, which a browser falls back on.
+const wide_in_dejavu: List<(Int, Text)> = [
+  (772, "ԱԲԳԴԵԶԸԺԿՀՁՂՃՅՆՇՈՉՋՍՎՏՑՔթႡႥႦႵႿჅ"),
+  (828, "ՄՊՌՓՕՖֆևႮႺდთორფღჶⴏⴕ"),
+  (922, "ԹԽԾႠႣႧႪႫႭႰႳႴႻჀⴅⴜⴠⴥ"),
+  (980, "ախպտփⴇⴊⴍⴐⴓⴔ"),
+  (1065, "ლ"),
+  (1202, "ﬓﬔﬕﬖ"),
+  (1530, "ﬗ"),
+]
+
+test "nothing in Armenian or Georgian is wider than it's measured" {
+  mark = each("", "\u{fe0f}")
+  too_wide = (chars_with("Armenian") + chars_with("Georgian")).filter(c => {
+    row = wide_in_dejavu.first_where(((_, chars)) => chars.contains("{c}"))
+    width("{c}{mark}", 1000) < (row?.0 else 700)
+  })
+
+  expect too_wide == []
+}
+
 // Measured in a browser, with Noto Color Emoji.
 const drawn_emoji_width = 1248
 
