@@ -25,6 +25,7 @@ None.
 17. In a folder with earlier pages, a reprint's warning names every changed page that isn't on the
     sheets, and no other.
 18. A repeat on a numbered day never skips a short month without telling me.
+19. A name in Armenian or Georgian, as DejaVu Sans draws it, lies whole within its box or the week's list.
 
 ## Other rules
 - A month's spread comes just before the first week that has one of its dates. A week that's in two

@@ -251,6 +251,8 @@ calendar. test/read_sheets.py cuts up and piles the sheets for random sizes and 
 test/print.py measures what Chromium prints.
 
 Text is measured as Helvetica, Arial or Liberation Sans. Beyond ASCII its width is an estimate, which
-is tested to leave room for emoji and for Liberation Sans. A script that needs another font may come
-out wider, and lose the end of a line. Lines run from left to right, so a name that mixes Hebrew or
-Arabic with Latin letters has its parts in that order.
+is tested to leave room for emoji, for Liberation Sans, and for Armenian and Georgian as DejaVu Sans
+draws them. test/names_fit.py measures names in those two scripts with Chromium. Any other script that
+needs another font, or any text in a font that isn't named here, may come out wider. It can then lose
+the end of a line, with no warning and without being in the week's list. Lines run from left to right,
+so a name that mixes Hebrew or Arabic with Latin letters has its parts in that order.

@@ -1,5 +1,5 @@
 // Measures and wraps text. SVG can't wrap, so the widths come from the metrics that Helvetica,
-// Arial and Liberation Sans share.
+// Arial and Liberation Sans share. For Armenian and Georgian they come from DejaVu Sans.
 import unicode
 
 // In thousandths of the font's size, from the space to the tilde.
@@ -12,19 +12,20 @@ const ascii_widths: [Int; 95] = [
   556, 556, 333, 500, 278, 556, 500, 722, 500, 500, 500, 334, 260, 334, 584,
 ]
 
-// No character is taken to be wider. It has room for an ideograph too.
+// This has room for an ideograph too.
 const emoji_width = 1250
 
 // These need more than the estimates for the rest of their kind.
-const wide_small_letters = "æǽœŵẁẃẅψωώфшщыюљњ"
-const wider_than_an_em = "ЉЊЮ₧"
+const wide_small_letters = "æǽœŵẁẃẅψωώфшщыюљњաթխպտփֆևდთორფღჶ"
+const wider_than_an_em = "ЉЊЮ₧ლ"
 
 // Beyond ASCII this is an estimate, which errs on the wide side for emoji and for those fonts.
 fn char_width(c: Char) -> Int {
-  claim 0 <= result <= emoji_width
+  claim 0 <= result <= emoji_width * c.utf8_size()
 
   if c is ' '..='~' { return ascii_widths[Int(c) - Int(' ')] }
   if c == '–' { return 556 }
+  if c == 'ﬗ' { return 1600 }  // This Armenian ligature is wider even than an emoji.
   if unicode.category(c) == :control { return emoji_width }  // A sign is drawn in its place.
 
   columns = unicode.char_width(c)
@@ -55,7 +56,7 @@ pub fn width(text: Str, size: Int) -> Int {
     invariant before_last + last <= emoji_width * (text.size - _rest.size)
 
     if makes_an_emoji(c) {
-      last = emoji_width
+      last = max(last, emoji_width)
     } else {
       before_last += last
       last = char_width(c)
