@@ -752,3 +752,10 @@ test "an Armenian name that's too long for its box's width is turned to fit" wit
     expect names.size == 2 and names.all(line => line.contains("rotate(-90"))
   })
 }
+
+test "pages/. is the folder pages" with scenarios {
+  with_tool(() => {
+    expect run_command("week.txt --out pages/.") == CommandResult { stdout: saved_six }
+    expect saved("pages/page-002.svg").contains(">January 2027<")
+  })
+}
