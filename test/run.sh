@@ -45,6 +45,24 @@ expect_exit 3 "$PROGRAM" year.txt --out pages
 expect_text err "sheets.html isn't a planner page"
 test "$(ls -il pages)" = "$before"
 
+# However a folder is spelled, it gets the same files, when it's new and when they're there already.
+sed 's/2027/2027-03-01 to 2027-03-07/' year.txt > week.txt
+expect_exit 0 "$PROGRAM" week.txt --out plain
+top=$PWD
+for start in new ./new a/./new new. "$top/above/new" ../link . ..; do
+  for end in '' / /. /./ /./. //. /.//./.; do
+    mkdir -p above/here linked
+    ln -s ../linked above/link
+    cd above/here
+    for _ in new again; do
+      expect_exit 0 "$PROGRAM" "$top/week.txt" --out "$start$end"
+      for file in "$top"/plain/*; do cmp "$file" "$start/${file##*/}"; done
+    done
+    cd "$top"
+    rm -r above linked
+  done
+done
+
 expect_exit 2 "$PROGRAM" missing --out pages
 expect_text err 'no such file or folder'
 
