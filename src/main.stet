@@ -34,6 +34,14 @@ fn report(exit_code: u8, message: Str) -> u8 {
   io.report(exit_code, "planner: {system.unquoted_line(message)}")
 }
 
+// A name can't be put after a Path that ends in "/.", but it can if the argument had a slash there.
+fn folder_path(argument: cli.File) -> Path {
+  if not argument.text().ends_with("/.") { return argument.path() }
+
+  with_slash: system.Setting = "{argument.setting()}/"
+  "{with_slash}"
+}
+
 fn print_warnings(planner: Planner) {
   for appointment in planner.appointments {
     (start, end) = appointment.timing.doubtful_times() else continue
@@ -114,7 +122,7 @@ fn main() -> u8 {
 
   html = sheets.map(stack => pages.to_html(planner, book, stack))
   changes = folder.save(
-    options.out.path(),
+    folder_path(options.out),
     book.pages.size,
     html,
     index => pages.to_svg(planner, book, index),
