@@ -1,5 +1,6 @@
 // Compares the pages that a run saved with those that it replaced.
-import ./page_list { PageRange }
+import ./page_list { PageRange, are_apart, names }
+import ./reprint { holds }
 import ./stack { Stack }
 import ./svg { Fingerprint }
 
@@ -7,8 +8,21 @@ import ./svg { Fingerprint }
 // page-0007.svg do. `saved` is in order, from page 1.
 pub data Changes { earlier: Map<Size, List<Fingerprint>> = Map(), saved: List<Fingerprint> = [] }
 
+spec fn Changes.is_highest(self, number: Size) -> Bool {
+  @earlier.has(number) and every other, _ in @earlier { other <= number }
+}
+
+spec fn Changes.has_changed(self, page: Int) -> Bool {
+  1 <= page <= @saved.size and @earlier.get(page) != [@saved[page - 1]]
+}
+
 // Returns the highest earlier page number, unless that's the new count or there were no pages.
 pub fn Changes.other_count(self) -> Size? {
+  claim match result {
+    some(count) => count != @saved.size and @is_highest(count)
+    none => @earlier.is_empty() or @is_highest(@saved.size)
+  }
+
   highest = try @earlier.keys().max()
   if highest == @saved.size { none } else { highest }
 }
@@ -16,11 +30,23 @@ pub fn Changes.other_count(self) -> Size? {
 // Returns the pages that are new or drawn differently, and aren't on these sheets. There are none
 // if the folder had no pages to compare with.
 pub fn Changes.left_out(self, sheets: Stack) -> List<PageRange> {
+  claim every page: Int {
+    names(result, page)
+      == (not @earlier.is_empty() and @has_changed(page) and not holds(sheets.leaves, page))
+  }
+
+  claim are_apart(result)
+
   if @earlier.is_empty() { return [] }
 
   printed = Set.of(sheets.leaves)
   var runs = List<PageRange>()
   for index, fingerprint in @saved {
+    invariant are_apart(runs) and if runs.last() is some(run) { run.last <= index }
+    invariant every done: Int {
+      names(runs, done) == (done <= index and @has_changed(done) and not holds(sheets.leaves, done))
+    }
+
     page = index + 1
     is_the_same = @earlier.get(page) is some(found) and found == [fingerprint]
     if not is_the_same and not printed.has(index / 2) {

@@ -4,6 +4,15 @@ import ./values { Mistake, expected }
 // Page numbers, with both ends included.
 pub data PageRange { first: Size, last: Size } where 1 <= first <= last
 
+pub spec fn names(ranges: [PageRange], page: Int) -> Bool {
+  any range in ranges { range.first <= page <= range.last }
+}
+
+// Says that they rise, and that no two could be joined.
+pub spec fn are_apart(ranges: [PageRange]) -> Bool {
+  every at in 1..ranges.size { ranges[at - 1].last + 1 < ranges[at].first }
+}
+
 pub fn parse(text: Str) -> List<PageRange> {
   text.split(',').map(item => {
     (first, last) = ends(item.trim()) else fail expected("pages such as 21-26,41,42", text)
@@ -24,6 +33,14 @@ fn ends(item: Str) -> (Size, Size)? {
 
 // Adds later pages to a list, as part of its last range if they follow on from that.
 pub fn extend(edit ranges: List<PageRange>, later: PageRange) {
+  proved require are_apart(ranges) and if ranges.last() is some(range) { range.last < later.first }
+
+  claim every page: Int {
+    names(ranges, page) == (names(old ranges, page) or later.first <= page <= later.last)
+  }
+
+  claim are_apart(ranges) and ranges.last()?.last == later.last
+
   if ranges.last() is some(range) and range.last + 1 == later.first {
     ranges[ranges.size - 1] = PageRange { first: range.first, last: later.last }
   } else {

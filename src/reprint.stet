@@ -1,14 +1,10 @@
 // Chooses the leaves for a reprint. A new leaf takes an old one's place in the binder, so it gets
 // both of its pages, even if only one was listed.
-import ./page_list { PageRange }
+import ./page_list { PageRange, are_apart, names }
 import ./stack { Leaf, Stack }
 import ./values { Mistake }
 
-spec fn names(ranges: [PageRange], page: Int) -> Bool {
-  any range in ranges { range.first <= page <= range.last }
-}
-
-spec fn holds(leaves: [Leaf], page: Int) -> Bool {
+pub spec fn holds(leaves: [Leaf], page: Int) -> Bool {
   any leaf in leaves { page == 2 * leaf + 1 or page == 2 * leaf + 2 }
 }
 
@@ -54,9 +50,7 @@ pub fn choose(take whole: Stack?, page_count: Size, listed: [PageRange]) -> Stac
 // Returns the pages that are on the sheets, with each run of numbers as one range.
 pub fn held_pages(stack: Stack) -> List<PageRange> {
   claim every page: Int { names(result, page) == holds(stack.leaves, page) }
-
-  // They rise, and no two could be joined.
-  claim every at in 1..result.size { result[at - 1].last + 1 < result[at].first }
+  claim are_apart(result)
 
   var runs = List<PageRange>()
   for at, leaf in stack.leaves {

@@ -64,13 +64,56 @@ pub fn Schedule.falls_on(self, date: Date) -> Bool {
   }
 }
 
+// Says that the date ends a month that's too short for the schedule's day, and that nothing else in
+// the schedule rules it out.
+spec fn skips_month_at(schedule: Schedule, date: Date) -> Bool {
+  schedule.repeat is :monthly(:numbered(day), months)
+    and date.day == time.days_in_month(date.year, date.month)
+    and date.day < day
+    and months.has(date.month)
+    and is_between(date, schedule.period)
+    and every exception in schedule.exceptions { not is_between(date, exception) }
+}
+
 // Returns the number of its day, if `last day` in that day's place would fall on a date of the
 // range in a month that's too short for it.
 pub fn Schedule.skipped_day(self, range: DateRange) -> time.Day? {
+  claim if result is some(day) { @repeat is :monthly(:numbered(number), _) and number == day }
+  claim (result is not none) == any date: Date { range.has(date) and skips_month_at(self, date) }
+
   :monthly(:numbered(day), months) = @repeat else return none
   on_last_days = Schedule { ..self, repeat: :monthly(:last_day, months) }
   dates = range.first.through(range.last)
   if dates.any(date => date.day < day and on_last_days.falls_on(date)) { day } else { none }
+}
+
+// No rent is missed unannounced: if a whole month is in the planner and in the schedule, a numbered
+// day either falls in it or gets the warning.
+pub proof fn no_month_is_skipped_silently(
+  schedule: Schedule,
+  range: DateRange,
+  month: time.YearMonth,
+) {
+  require schedule.repeat is :monthly(:numbered(_), months) and months.has(month.month)
+  require every date: Date {
+    if date.year_month() == month {
+      range.has(date)
+        and schedule.period.has(date)
+        and not schedule.exceptions.any(each => each.has(date))
+    }
+  }
+
+  claim schedule.skipped_day(range) is not none
+    or any date: Date { date.year_month() == month and schedule.falls_on(date) }
+
+  :monthly(:numbered(day), _) = schedule.repeat else return
+  end = month.last_day()
+  if day <= end.day {
+    found = end.with_day(day)
+    prove found.year_month() == month and schedule.falls_on(found)
+  } else {
+    prove range.has(end) and skips_month_at(schedule, end)
+  }
 }
 
 // A month that has no such day, such as a 31st or a fifth Friday, is skipped.

@@ -20,7 +20,8 @@ pub fn unsealed(name: Str, contents: [u8]) -> [u8] {
   contents[..contents.size - seal(name, []).size]
 }
 
-// So the next run can always replace what this one saves.
+// So the next run can always replace what this one saves, and compare its own pages with it.
 pub proof fn a_sealed_page_is_intact(name: Str, page: [u8]) {
   claim is_intact(name, sealed(name, page))
+  claim if unsealed(name, sealed(name, page)) returns found { found == page }
 }
