@@ -174,6 +174,9 @@ is only tested, and so is the command that passes one step's answer to the next.
 - A repeat falls on the dates that it asks for and no others, within its `from`, `until` and `except`.
   The last Friday of a month is a Friday with no later one in that month, and every month has exactly
   one. The second Tuesday has just one Tuesday before it in its month.
+- A numbered day is picked for the warning about short months just when one of your dates ends a month
+  that's too short for it, and its months, `from`, `until` and `except` allow that date. So in a month
+  that's wholly within those and your dates, it either falls on a date or is picked for the warning.
 - A date gets each appointment that falls on it, the morning of each that began the night before, and
   nothing else. An overnight appointment's two parts add up to its length, and its real end isn't lost
   when it's divided at midnight.
@@ -205,6 +208,10 @@ before it's written as HTML.
 - A reprint has every page that you list, the other side of each, and no other page. It's refused if
   there's no `sheet` or a page is beyond the last, and any other valid list is accepted.
 - The ranges in "It holds pages" are exactly the reprint's pages. They rise, and no two could be joined.
+- Given a fingerprint of each earlier page and each new one, the pages that are picked for a reprint's
+  warning are exactly those that are new or differ, and aren't on the sheets. Their ranges rise, and no
+  two could be joined. The earlier count is the highest earlier number, and is picked just when it
+  isn't the new count. Finding the earlier pages' numbers and taking the fingerprints is only tested.
 - Cut and piled up, from left to right and then down, the pages are in order.
 - Each place is the size of a page, no two overlap, and no writing area lies in the printer's margin.
 - No cut mark touches a page.
@@ -222,7 +229,9 @@ shared folders, so would one that creates a page's file just as that page is sav
 **Only tested:**
 - Reading the planner file: its sizes, holes, dates, times and repeats, and that a decimal comma is
   refused.
-- Which appointments get a warning.
+- Which appointments get the warnings about the clock, and about being on none of the dates.
+- That the warnings are printed, with their words and in their order.
+- That two pages have one fingerprint just when they're drawn alike.
 - That every name is printed in full, in its own box or in the week's list, under the right days.
 - That the times in the boxes, the lists and the months are the appointment's own.
 - That the weeks come in order, and their numbers.
@@ -242,13 +251,15 @@ shared folders, so would one that creates a page's file just as that page is sav
   changes nothing.
 - That a page you've changed or renamed is kept, which needs the change to break its seal. Also that
   the seal is checked a second time, which names count as a page's, and that links are spared.
+- That a folder gets the same pages however its path is spelled, such as `pages/.`.
 - That every page is saved, with its seal, and that saving never mixes two planners, even if it's cut
   short or two runs share a folder.
 
 test/read_back.py makes random planners, with every kind of repeat and any first weekday. It reads the
 dates, boxes, names, times, lists and months from the saved files, and compares them with Python's
 calendar. test/read_sheets.py cuts up and piles the sheets for random sizes and random reprints, and
-test/print.py measures what Chromium prints.
+test/print.py measures what Chromium prints. test/short_months.py compares the warnings for random
+numbered days with Python's calendar.
 
 Text is measured as Helvetica, Arial or Liberation Sans. Beyond ASCII its width is an estimate, which
 is tested to leave room for emoji, for Liberation Sans, and for Armenian and Georgian as DejaVu Sans
