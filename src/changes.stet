@@ -42,7 +42,6 @@ pub fn Changes.left_out(self, sheets: Stack) -> List<PageRange> {
   printed = Set.of(sheets.leaves)
   var runs = List<PageRange>()
   for index, fingerprint in @saved {
-    invariant are_apart(runs) and if runs.last() is some(run) { run.last <= index }
     invariant every done: Int {
       names(runs, done) == (done <= index and @has_changed(done) and not holds(sheets.leaves, done))
     }

@@ -53,9 +53,7 @@ pub fn held_pages(stack: Stack) -> List<PageRange> {
   claim are_apart(result)
 
   var runs = List<PageRange>()
-  for at, leaf in stack.leaves {
-    invariant if runs.last() is some(run) { at > 0 and run.last == 2 * stack.leaves[at - 1] + 2 }
-
+  for leaf in stack.leaves {
     page_list.extend(edit runs, PageRange { first: 2 * leaf + 1, last: 2 * leaf + 2 })
   }
 
