@@ -5,37 +5,11 @@ import server/scenarios {
   CommandResult, check_concurrent, read_file, remove_file, run_command, write_file,
 }
 import ./samples { MinuteOfDay, written }
+import ./scenes {
+  march, page_file, planner_text, reprint_summary, run_planner, saved, saved_files, saved_pages,
+  saved_six, sheets_summary, six_holes, with_accounts, with_tool,
+}
 import ./seal
-
-const paper = "page: 95 x 171 mm\nholes: 22, 149 mm\nhole inset: 6 mm\n"
-const saved_six = "Saved 6 pages. Print them at actual size, on both sides.\n"
-
-fn first_week_of_march(holes: Str, lines: Str) -> Text {
-  "dates: 2027-03-01 to 2027-03-07\npage: 95 x 171 mm\nholes: {holes}\nhole inset: 6 mm\n{lines}"
-}
-
-fn with_tool(scene: fn()) {
-  one_week = "{paper}dates: 2027-01-04 to 2027-01-10\n"
-  two_weeks = "{paper}dates: 2027-06-07 to 2027-06-20\n"
-  scenarios.run(
-    main,
-    autostart: false,
-    files: [
-      ("week.txt", one_week),
-      ("june.txt", two_weeks),
-      ("week-a4.txt", "{one_week}sheet: A4"),
-      ("june-a4.txt", "{two_weeks}sheet: A4"),
-    ],
-    scene,
-  )
-}
-
-fn saved(path: Str) -> Text { read_file(path) else panic("{path} wasn't saved") }
-
-// Returns what's in the files that june.txt makes.
-fn eight_pages() -> List<Text?> {
-  List.filled_by(8, index => read_file("pages/page-00{index + 1}.svg"))
-}
 
 test "the pages are saved with their numbers" with scenarios {
   with_tool(() => {
@@ -51,10 +25,10 @@ test "the pages are saved with their numbers" with scenarios {
 
 test "each failure has its message and exit code" with scenarios {
   with_tool(() => {
-    write_file("bad.txt", "{paper}dates: 2027-02-30")
+    write_file("bad.txt", planner_text("2027-02-30"))
     expect run_command("bad.txt -o pages") == CommandResult {
       exit_code: 1,
-      stderr: "planner: bad.txt:4: expected a real date, written like 2027-03-05, but found '2027-02-30'\n",
+      stderr: "planner: bad.txt:1: expected a real date, written like 2027-03-05, but found '2027-02-30'\n",
     }
 
     expect run_command("none.txt -o pages")
@@ -63,6 +37,17 @@ test "each failure has its message and exit code" with scenarios {
     expect run_command("week.txt -o bad.txt").exit_code == 3
     expect read_file("pages/page-001.svg") is none
   })
+}
+
+const not_a_page = "isn't a planner page"
+const broken_seal = "has been changed or renamed, or is from an older version"
+
+fn stopped_by(name: Str, objection: Str) -> CommandResult {
+  CommandResult {
+    exit_code: 3,
+    stderr: "planner: couldn't save the pages: {name} {objection}, "
+      + "so move it or choose another folder\n",
+  }
 }
 
 test "a shorter planner replaces a longer one, and other files stay" with scenarios {
@@ -81,12 +66,7 @@ test "nothing changes if someone else's file is named like a page" with scenario
   with_tool(() => {
     expect run_command("june.txt -o pages").exit_code == 0
     write_file("pages/page-003.svg", "mine")
-    expect run_command("week.txt -o pages") == CommandResult {
-      exit_code: 3,
-      stderr: "planner: couldn't save the pages: page-003.svg isn't a planner page, "
-        + "so move it or choose another folder\n",
-    }
-
+    expect run_command("week.txt -o pages") == stopped_by("page-003.svg", not_a_page)
     expect saved("pages/page-002.svg").contains("June") and saved("pages/page-003.svg") == "mine"
   })
 }
@@ -106,14 +86,9 @@ test "a page that I've copied, changed or renamed is mine, and nothing changes" 
       ("page-002.svg", page.cut_text("<!--").0 + ""),  // as it was saved before there were seals
     )
     write_file("pages/{name}", mine)
-    before = eight_pages()
-    expect run_command("week.txt -o pages") == CommandResult {
-      exit_code: 3,
-      stderr: "planner: couldn't save the pages: {name} has been changed or renamed, "
-        + "or is from an older version, so move it or choose another folder\n",
-    }
-
-    expect saved("pages/{name}") == mine and eight_pages() == before
+    before = saved_pages()
+    expect run_command("week.txt -o pages") == stopped_by(name, broken_seal)
+    expect saved("pages/{name}") == mine and saved_pages() == before
   })
 }
 
@@ -173,7 +148,7 @@ test "whatever fails, two planners are never mixed, and another run mends it" wi
     expect run_command("june.txt -o pages").exit_code == 0
     write_file("pages/cover.svg", "mine")
     simulate(() => { _ = run_command("week.txt -o pages") })
-    left = List.filled_by(8, index => read_file("pages/page-00{index + 1}.svg") else "").join("")
+    left = saved_pages().values().join("")
     expect not (left.contains("June") and left.contains("January"))
 
     expect run_command("week.txt -o pages").exit_code == 0
@@ -185,46 +160,43 @@ test "whatever fails, two planners are never mixed, and another run mends it" wi
 
 test "an appointment that's never drawn gets a warning" with scenarios {
   with_tool(() => {
-    write_file(
-      "slip.txt",
+    lines = """
+      2026-01-04 | 9:00-10:00 | Wrong year
+      2027-01-03 | 22:00-6:00 | Night shift
       """
-        {paper}dates: 2027-01-04
-        2026-01-04 | 9:00-10:00 | Wrong year
-        2027-01-03 | 22:00-6:00 | Night shift
-        """,
-    )
-    found = run_command("slip.txt -o pages")
+    found = run_planner(planner_text("2027-01-04", lines))
     expect found.exit_code == 0
-    expect found.stderr == "planner: warning: 'Wrong year' isn't on any of the planner's dates\n"
+    expect found.stderr == unused_warning("Wrong year")
   })
 }
 
 test "a comma between two digits of the holes is refused, and nothing changes" with scenarios {
   with_tool(() => {
     expect run_command("june.txt -o pages").exit_code == 0
-    before = eight_pages()
+    before = saved_pages()
     holes = each("22,5, 41,5 mm", "22,41,60 mm", "2.2, 4.1, 11,1, 13 cm")
-    write_file("p.txt", first_week_of_march(holes, ""))
-    expect run_command("p.txt -o pages") == CommandResult {
+    expect run_planner(planner_text(march, holes: holes)) == CommandResult {
       exit_code: 1,
       stderr: "planner: p.txt:3: expected a point for decimals and a space after each comma, "
         + "but found '{holes}'\n",
     }
 
-    expect eight_pages() == before
+    expect saved_pages() == before
   })
 }
 
 test "other commas are read as usual" with scenarios {
   with_tool(() => {
     class = "every Mon,Wed except 2027-03-01,2027-03-08 | 9:00-10:00 | Class"
-    write_file("p.txt", first_week_of_march("22.5, 41.5 , 44 mm", class))
-    expect run_command("p.txt -o pages") == CommandResult { stdout: saved_six }
+    expect run_planner(planner_text(march, class, holes: "22.5, 41.5 , 44 mm"))
+      == CommandResult { stdout: saved_six }
     expect saved("pages/page-004.svg").count(">Class<") == 1
   })
 }
 
-const six_holes = "22, 41, 60, 111, 130, 149 mm"
+fn unused_warning(title: Str) -> Text {
+  "planner: warning: '{title}' isn't on any of the planner's dates\n"
+}
 
 fn long_day_warning(title: Str, start: Str, end: Str) -> Text {
   "planner: warning: '{title}' runs from {start} to {end} the next day; "
@@ -245,8 +217,8 @@ test "what starts before 13:00 and ends the next day gets a warning" with scenar
         long_day_warning("On call", "12:59", "0:01"),
       ),
     )
-    write_file("p.txt", first_week_of_march(six_holes, lines))
-    expect run_command("p.txt -o pages") == CommandResult { stdout: saved_six, stderr }
+    expect run_planner(planner_text(march, lines, holes: six_holes))
+      == CommandResult { stdout: saved_six, stderr }
   })
 }
 
@@ -258,14 +230,13 @@ test "each such line gets one, in the file's order and before the other warnings
       2026-03-02 | 9:00-5:00 | Both
       2027-03-05 | 12:30-1:30 | Lunch
       """
-    write_file("p.txt", first_week_of_march(six_holes, lines))
-    expect run_command("p.txt -o pages") == CommandResult {
+    expect run_planner(planner_text(march, lines, holes: six_holes)) == CommandResult {
       stdout: saved_six,
       stderr: long_day_warning("Lunch", "12:30", "1:30")
         + long_day_warning("Both", "9:00", "5:00")
         + long_day_warning("Lunch", "12:30", "1:30")
-        + "planner: warning: 'Wrong year' isn't on any of the planner's dates\n"
-        + "planner: warning: 'Both' isn't on any of the planner's dates\n",
+        + unused_warning("Wrong year")
+        + unused_warning("Both"),
     }
   })
 }
@@ -279,8 +250,7 @@ fn warnings_for(times: [(Int, Int)]) -> Text {
     lines.add("2027-03-02 | {written(start)}-{written(end)} | n{index}\n")
   }
 
-  write_file("p.txt", first_week_of_march(six_holes, lines))
-  found = run_command("p.txt -o pages")
+  found = run_planner(planner_text(march, lines, holes: six_holes))
   expect found.exit_code == 0
   found.stderr
 }
@@ -326,9 +296,9 @@ test "overnight appointments are saved with their real times, on the last date t
       2027-03-04 | 23:50-0:05 | Meter reading
       2027-03-07 | 22:00-6:00 | Night shift
       """
-    write_file("p.txt", first_week_of_march(six_holes, lines))
-    expect run_command("p.txt -o pages") == CommandResult { stdout: saved_six }
-    pages = eight_pages().map(page => page else "").join("")
+    expect run_planner(planner_text(march, lines, holes: six_holes))
+      == CommandResult { stdout: saved_six }
+    pages = saved_pages().values().join("")
     for label in ["20:00–0:30", "Thu 23:50–0:05", "Fri until 0:05", "22:00–6:00"] {
       expect pages.contains(">{label}<")
     }
@@ -340,57 +310,43 @@ test "overnight appointments are saved with their real times, on the last date t
   })
 }
 
-const personal_paper = "page: 95 x 171 mm\nholes: {six_holes}\nhole inset: 6 mm\n"
-const in_march = "dates: 2027-03-01 to 2027-03-07\nhole inset: 6 mm\n"
-
 test "with a sheet, it says how many there are and how to turn them over" with scenarios {
   with_tool(() => {
     (file, pages, sheets, edge) = each(
+      (with_accounts("sheet: A4"), 132, "22 sheets, 3 pages", "short"),
       (
-        "dates: 2027\n{personal_paper}sheet: A4\nlast Friday of each month | 15:00-17:00 | Accounts",
-        132,
-        "22 sheets, 3 pages",
-        "short",
-      ),
-      (
-        "dates: 2027\npage: 81 x 120 mm\nholes: 12.5, 31.5, 50.5, 69.5, 88.5, 107.5 mm\n"
-          + "hole inset: 6 mm\nsheet: a4",
+        planner_text("2027", "sheet: a4", "81 x 120 mm", "12.5, 31.5, 50.5, 69.5, 88.5, 107.5 mm"),
         132,
         "17 sheets, 4 pages",
         "long",
       ),
       (
-        "{in_march}page: 5.5 x 8.5 in\nholes: 1.5, 4.25, 7 in\nsheet: Letter",
+        planner_text(march, "sheet: Letter", "5.5 x 8.5 in", "1.5, 4.25, 7 in"),
         6,
         "2 sheets, 2 pages",
         "short",
       ),
       (
-        "{in_march}page: 148 x 210 mm\nholes: 65, 145 mm\nsheet: A4\nmargin: 4.9 mm",
+        planner_text(march, "sheet: A4\nmargin: 4.9 mm", "148 x 210 mm", "65, 145 mm"),
         6,
         "3 sheets, 1 page",
         "long",
       ),
       (
-        first_week_of_march(six_holes, "sheet: 29.7 x 21 cm\nprinter margin: 11 mm"),
+        planner_text(march, "sheet: 29.7 x 21 cm\nprinter margin: 11 mm", holes: six_holes),
         6,
         "1 sheet, 3 pages",
         "short",
       ),
       (
-        first_week_of_march(six_holes, "sheet: 29.7 x 21 cm\nprinter margin: 11.1 mm"),
+        planner_text(march, "sheet: 29.7 x 21 cm\nprinter margin: 11.1 mm", holes: six_holes),
         6,
         "2 sheets, 2 pages",
         "long",
       ),
-      (first_week_of_march(six_holes, "sheet: A3"), 6, "1 sheet, 6 pages", "long"),
+      (planner_text(march, "sheet: A3", holes: six_holes), 6, "1 sheet, 6 pages", "long"),
     )
-    write_file("p.txt", file)
-    expect run_command("p.txt --out pages") == CommandResult {
-      stdout: "Saved {pages} pages, and sheets.html with {sheets} to a side.\n"
-        + "Print it at actual size, on both sides, turning over on the {edge} edge.\n",
-    }
-
+    expect run_planner(file) == CommandResult { stdout: sheets_summary(pages, sheets, edge) }
     expect saved("pages/sheets.html").count(`class="paper"`) == pages
   })
 }
@@ -398,15 +354,15 @@ test "with a sheet, it says how many there are and how to turn them over" with s
 test "if no page fits, nothing is saved or removed" with scenarios {
   with_tool(() => {
     expect run_command("june-a4.txt -o pages").exit_code == 0
-    before = (eight_pages(), saved("pages/sheets.html"))
-    write_file("p.txt", "{in_march}page: 210 x 297 mm\nholes: 108.5, 188.5 mm\nsheet: Letter\n")
-    expect run_command("p.txt -o pages") == CommandResult {
+    before = saved_files()
+    file = planner_text(march, "sheet: Letter", "210 x 297 mm", "108.5, 188.5 mm")
+    expect run_planner(file) == CommandResult {
       exit_code: 1,
       stderr: "planner: p.txt:5: the page doesn't fit: it's 210 x 297 mm, and a sheet of "
         + "215.9 x 279.4 mm with a printer margin of 5 mm has room for 215.9 x 279.4 mm\n",
     }
 
-    expect (eight_pages(), saved("pages/sheets.html")) == before
+    expect saved_files() == before
   })
 }
 
@@ -415,11 +371,11 @@ test "earlier sheets are replaced, or removed, and the pages are the same either
   with_tool(() => {
     expect run_command("june-a4.txt -o pages").exit_code == 0
     expect run_command("week-a4.txt -o pages").exit_code == 0
-    (pages, sheets) = (eight_pages(), saved("pages/sheets.html"))
+    (pages, sheets) = (saved_pages(), saved("pages/sheets.html"))
     expect sheets.contains("January") and not sheets.contains("June")
 
     expect run_command("week.txt -o pages") == CommandResult { stdout: saved_six }
-    expect read_file("pages/sheets.html") is none and eight_pages() == pages
+    expect read_file("pages/sheets.html") is none and saved_pages() == pages
   })
 }
 
@@ -427,22 +383,17 @@ test "any other sheets.html is mine, with a sheet or without, and nothing change
   with_tool(() => {
     expect run_command("june-a4.txt -o pages").exit_code == 0
     sheets = saved("pages/sheets.html")
-    changed = "has been changed or renamed, or is from an older version"
     (name, mine, objection) = each(
-      ("sheets.html", "<p>My own notes</p>\n", "isn't a planner page"),
-      ("sheets.html", sheets.replace("June", "Juni"), changed),
-      ("sheets.html", saved("pages/page-001.svg"), changed),
-      ("Sheets.HTML", sheets, changed),
+      ("sheets.html", "<p>My own notes</p>\n", not_a_page),
+      ("sheets.html", sheets.replace("June", "Juni"), broken_seal),
+      ("sheets.html", saved("pages/page-001.svg"), broken_seal),
+      ("Sheets.HTML", sheets, broken_seal),
     )
     write_file("pages/{name}", mine)
-    before = eight_pages()
-    expect run_command(each("week.txt -o pages", "week-a4.txt -o pages")) == CommandResult {
-      exit_code: 3,
-      stderr: "planner: couldn't save the pages: {name} {objection}, "
-        + "so move it or choose another folder\n",
-    }
-
-    expect saved("pages/{name}") == mine and eight_pages() == before
+    before = saved_pages()
+    expect run_command(each("week.txt -o pages", "week-a4.txt -o pages"))
+      == stopped_by(name, objection)
+    expect saved("pages/{name}") == mine and saved_pages() == before
   })
 }
 
@@ -458,16 +409,14 @@ test "whatever fails, sheets never lie beside another planner's pages" with scen
     command = each("week.txt -o pages", "week-a4.txt -o pages")
     simulate(() => { _ = run_command(command) })
     sheets = read_file("pages/sheets.html") else ""
-    left = sheets + eight_pages().map(page => page else "").join("")
+    left = sheets + saved_pages().values().join("")
     expect not (left.contains("June") and left.contains("January"))
-    if sheets.contains("January") { expect eight_pages().count(page => page is not none) == 6 }
+    if sheets.contains("January") { expect saved_pages().size == 6 }
 
     expect run_command("week-a4.txt -o pages").exit_code == 0
     expect saved("pages/sheets.html").contains("January")
   })
 }
-
-const accounts = "dates: 2027\n{personal_paper}last Friday of each month | 15:00-17:00 | Accounts\n"
 
 // Returns the numbers of the pages on each side of the saved sheets.
 fn printed_sides() -> List<List<Int>> {
@@ -485,12 +434,8 @@ test "a reprint counts its own sheets, and says which pages they hold" with scen
       ("Letter", "1-2,129-132", "2 sheets, 2 pages", "long", "1-2, 129-132"),
       ("A4", "132,22-23,22", "1 sheet, 3 pages", "short", "21-24, 131-132"),
     )
-    write_file("p.txt", "{accounts}sheet: {sheet}")
-    expect run_command("p.txt --out pages --reprint '{list}'") == CommandResult {
-      stdout: "Saved 132 pages, and sheets.html with {sheets} to a side.\n"
-        + "Print it at actual size, on both sides, turning over on the {edge} edge.\n"
-        + "It holds pages {held}.\n",
-    }
+    expect run_planner(with_accounts("sheet: {sheet}"), "--reprint '{list}'")
+      == CommandResult { stdout: reprint_summary(132, held, sheets, edge) }
   })
 }
 
@@ -498,7 +443,7 @@ test "a reprint has the leaves of the listed pages once each, and the same pages
     with scenarios {
   with_tool(() => {
     expect run_command("june-a4.txt -o pages").exit_code == 0
-    before = eight_pages()
+    before = saved_pages()
     (list, sides) = each<(Str, List<List<Int>>)>(
       ("3-4,7,8", [[3, 7], [4, 8]]),
       ("3", [[3], [4]]),
@@ -509,37 +454,33 @@ test "a reprint has the leaves of the listed pages once each, and the same pages
       ("2-7", [[1, 5], [2, 6], [3, 7], [4, 8]]),
     )
     expect run_command("june-a4.txt -o pages --reprint {list}").exit_code == 0
-    expect printed_sides() == sides and eight_pages() == before
+    expect printed_sides() == sides and saved_pages() == before
   })
 }
 
 test "a reprint that's refused says why, and nothing is saved or removed" with scenarios {
   with_tool(() => {
     expect run_command("week-a4.txt -o pages").exit_code == 0
-    before = (eight_pages(), saved("pages/sheets.html"))
-    write_file("a4.txt", "{accounts}sheet: A4")
-    write_file("none.txt", accounts)
-    (file, list, message) = each(
-      ("a4.txt", "", "expected pages such as 21-26,41,42, but found ''"),
-      ("a4.txt", "-3", "expected pages such as 21-26,41,42, but found '-3'"),
-      ("a4.txt", "0-2", "there's no page 0"),
-      ("a4.txt", "26-21", "the range 26-21 runs backwards"),
-      ("a4.txt", "131-134", "the planner has only 132 pages"),
-      ("a4.txt", "133,1", "the planner has only 132 pages"),
-      ("a4.txt", "1-99999999999999999999", "the planner has only 132 pages"),
-      ("none.txt", "21-26", "the planner needs a sheet, so add a line such as 'sheet: A4'"),
+    before = saved_files()
+    (sheet, list, message) = each(
+      ("sheet: A4", "", "expected pages such as 21-26,41,42, but found ''"),
+      ("sheet: A4", "-3", "expected pages such as 21-26,41,42, but found '-3'"),
+      ("sheet: A4", "0-2", "there's no page 0"),
+      ("sheet: A4", "26-21", "the range 26-21 runs backwards"),
+      ("sheet: A4", "131-134", "the planner has only 132 pages"),
+      ("sheet: A4", "133,1", "the planner has only 132 pages"),
+      ("sheet: A4", "1-99999999999999999999", "the planner has only 132 pages"),
+      ("", "21-26", "the planner needs a sheet, so add a line such as 'sheet: A4'"),
     )
-    expect run_command("{file} --out pages --reprint '{list}'")
+    expect run_planner(with_accounts(sheet), "--reprint '{list}'")
       == CommandResult { exit_code: 2, stderr: "planner: --reprint: {message}\n" }
-    expect (eight_pages(), saved("pages/sheets.html")) == before
+    expect saved_files() == before
   })
 }
 
-const year_on_a4 = "dates: 2027\n{paper}sheet: A4\n"
-
-// Returns `year_on_a4` with short calls on 1-5 March, whose names go in that week's list.
+// Returns a year on A4 with short calls on 1-5 March, whose names go in that week's list.
 fn with_calls(count: Int) -> Text {
-  var file = copy year_on_a4
+  var file = planner_text("2027", "sheet: A4\n")
   for index in 0..count {
     start = 9 * 60 + index / 5 * 30
     times = "{written(start)}-{written(start + 5)}"
@@ -547,17 +488,6 @@ fn with_calls(count: Int) -> Text {
   }
 
   file
-}
-
-fn run_planner(file: Str, options: Str = "") -> CommandResult {
-  write_file("p.txt", file)
-  run_command("p.txt --out pages {options}")
-}
-
-fn one_sheet(page_count: Int, held: Str) -> Text {
-  "Saved {page_count} pages, and sheets.html with 1 sheet, 3 pages to a side.\n"
-    + "Print it at actual size, on both sides, turning over on the short edge.\n"
-    + "It holds pages {held}.\n"
 }
 
 fn count_warning(had: Int, has: Int) -> Text {
@@ -573,12 +503,12 @@ test "a reprint warns if a week's list has gained or lost a page" with scenarios
   with_tool(() => {
     expect run_planner(with_calls(20)).stderr == ""
     expect run_planner(with_calls(31), "--reprint 26-27") == CommandResult {
-      stdout: one_sheet(134, "25-28"),
+      stdout: reprint_summary(134, "25-28"),
       stderr: count_warning(132, 134) + changed_warning("24, 29-134"),
     }
 
     expect run_planner(with_calls(20), "--reprint 24-28") == CommandResult {
-      stdout: one_sheet(132, "23-28"),
+      stdout: reprint_summary(132, "23-28"),
       stderr: count_warning(134, 132) + changed_warning("29-132"),
     }
   })
@@ -587,11 +517,14 @@ test "a reprint warns if a week's list has gained or lost a page" with scenarios
 test "a reprint names the month and the list that still have the old time, once" with scenarios {
   set_time_limit(120s)
   with_tool(() => {
-    moved = "{year_on_a4}2027-03-04 | 15:00-15:05 | Call the bank"
-    expect run_planner("{year_on_a4}2027-03-04 | 10:00-10:05 | Call the bank").stderr == ""
+    moved = planner_text("2027", "sheet: A4\n2027-03-04 | 15:00-15:05 | Call the bank")
+    expect run_planner(
+      planner_text("2027", "sheet: A4\n2027-03-04 | 10:00-10:05 | Call the bank")
+    ).stderr == ""
     expect run_planner(moved, "--reprint 27")
-      == CommandResult { stdout: one_sheet(132, "27-28"), stderr: changed_warning("25-26") }
-    expect run_planner(moved, "--reprint 27") == CommandResult { stdout: one_sheet(132, "27-28") }
+      == CommandResult { stdout: reprint_summary(132, "27-28"), stderr: changed_warning("25-26") }
+    expect run_planner(moved, "--reprint 27")
+      == CommandResult { stdout: reprint_summary(132, "27-28") }
   })
 }
 
@@ -603,25 +536,13 @@ type ListedPage = Int where 1 <= it <= 6
 data ShortPlanner { last_day: DayInMarch, call: DayInMarch? = none, is_titled: Bool = false }
 
 fn ShortPlanner.file(self) -> Text {
-  var file = "dates: 2027-03-01 to 2027-03-{@last_day.zero_pad(2)}\n{paper}sheet: A4\n"
+  var file = planner_text("2027-03-01 to 2027-03-{@last_day.zero_pad(2)}", "sheet: A4\n")
   if @is_titled { file.add("title: March\n") }
   if @call is some(day) and day <= @last_day {
     file.add("2027-03-{day.zero_pad(2)} | 10:00-10:05 | Call the bank\n")
   }
 
   file
-}
-
-fn page_file(number: Int) -> Text { "pages/page-{number.zero_pad(3)}.svg" }
-
-// Returns a short planner's pages, by their numbers.
-fn short_pages() -> Map<Int, Text> {
-  var found = Map<Int, Text>()
-  for number in 1..=12 {
-    if read_file(page_file(number)) is some(page) { found[number] = page }
-  }
-
-  found
 }
 
 // Writes rising numbers as the warning has them, as in "24, 29-134".
@@ -651,9 +572,9 @@ test "a reprint's warnings say just how the folder's pages changed" (
       if read_file(page_file(number)) is not none { remove_file(page_file(number)) }
     }
 
-    before = short_pages()
+    before = saved_pages()
     run = run_planner(now.file(), "--reprint {listed}")
-    after = short_pages()
+    after = saved_pages()
     var expected = ""
     if before.keys().max() is some(highest) and highest != after.size {
       expected.add(count_warning(highest, after.size))
@@ -674,8 +595,9 @@ test "the order in which I list the holes doesn't change a page, but moving one 
     with scenarios {
   with_tool(() => {
     (holes, stderr) = each<(Str, Text)>(("149, 22 mm", ""), ("22, 148 mm", changed_warning("3-6")))
-    expect run_planner(first_week_of_march("22, 149 mm", "sheet: A4")).exit_code == 0
-    expect run_planner(first_week_of_march(holes, "sheet: A4"), "--reprint 1").stderr == stderr
+    expect run_planner(planner_text(march, "sheet: A4")).exit_code == 0
+    expect run_planner(planner_text(march, "sheet: A4", holes: holes), "--reprint 1").stderr
+      == stderr
   })
 }
 
@@ -725,14 +647,13 @@ test "a numbered day that skips a month gets a warning, after those about the cl
       every 29 February | all day | Leap day
       day 30 of each month until 2027-02-28 | 12:30-1:30 | Lunch
       """
-    expect run_planner("{year_on_a4}{lines}") == CommandResult {
-      stdout: "Saved 132 pages, and sheets.html with 22 sheets, 3 pages to a side.\n"
-        + "Print it at actual size, on both sides, turning over on the short edge.\n",
+    expect run_planner(planner_text("2027", "sheet: A4\n{lines}")) == CommandResult {
+      stdout: sheets_summary(132, "22 sheets, 3 pages", "short"),
       stderr: long_day_warning("Lunch", "12:30", "1:30")
         + skip_warning("Rent", 31)
         + skip_warning("Leap day", 29)
         + skip_warning("Lunch", 30)
-        + "planner: warning: 'Leap day' isn't on any of the planner's dates\n",
+        + unused_warning("Leap day"),
     }
   })
 }
@@ -746,8 +667,7 @@ test "an Armenian name that's too long for its box's width is turned to fit" wit
       2027-03-06 | 10:00-12:00 | Market
       2027-03-07 | 10:00-12:00 | Աշխատատախտակ
       """
-    expect run_planner(first_week_of_march("22, 149 mm", lines))
-      == CommandResult { stdout: saved_six }
+    expect run_planner(planner_text(march, lines)) == CommandResult { stdout: saved_six }
     names = saved("pages/page-005.svg").lines().filter(line => line.contains(">Աշխատատախտակ<"))
     expect names.size == 2 and names.all(line => line.contains("rotate(-90"))
   })
