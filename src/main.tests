@@ -1,4 +1,6 @@
-// These tests run the real main on a simulated machine.
+// Runs the real main on a simulated machine: what it saves and says for a planner file, and which
+// files it refuses. Its other tests are in saving.tests, warnings.tests and reprinting.tests, and
+// the helpers for all four are in scenes.tests.
 import server/scenarios { CommandResult, read_file, run_command, write_file }
 import ./scenes {
   march, planner_text, run_planner, saved, saved_files, saved_pages, saved_six, sheets_summary,
@@ -14,46 +16,6 @@ test "the pages are saved with their numbers" with scenarios {
     expect saved("pages/page-005.svg").contains(">Sunday<")
     expect saved("pages/page-006.svg").contains(">6</text>")
     expect read_file("pages/page-007.svg") is none
-  })
-}
-
-test "each failure has its message and exit code" with scenarios {
-  with_tool(() => {
-    write_file("bad.txt", planner_text("2027-02-30"))
-    expect run_command("bad.txt -o pages") == CommandResult {
-      exit_code: 1,
-      stderr: "planner: bad.txt:1: expected a real date, written like 2027-03-05, but found '2027-02-30'\n",
-    }
-
-    expect run_command("none.txt -o pages")
-      == CommandResult { exit_code: 2, stderr: "planner: none.txt: no such file or folder\n" }
-    expect run_command("week.txt").exit_code == 2
-    expect run_command("week.txt -o bad.txt").exit_code == 3
-    expect read_file("pages/page-001.svg") is none
-  })
-}
-
-test "a comma between two digits of the holes is refused, and nothing changes" with scenarios {
-  with_tool(() => {
-    expect run_command("june.txt -o pages").exit_code == 0
-    before = saved_pages()
-    holes = each("22,5, 41,5 mm", "22,41,60 mm", "2.2, 4.1, 11,1, 13 cm")
-    expect run_planner(planner_text(march, holes: holes)) == CommandResult {
-      exit_code: 1,
-      stderr: "planner: p.txt:3: expected a point for decimals and a space after each comma, "
-        + "but found '{holes}'\n",
-    }
-
-    expect saved_pages() == before
-  })
-}
-
-test "other commas are read as usual" with scenarios {
-  with_tool(() => {
-    class = "every Mon,Wed except 2027-03-01,2027-03-08 | 9:00-10:00 | Class"
-    expect run_planner(planner_text(march, class, holes: "22.5, 41.5 , 44 mm"))
-      == CommandResult { stdout: saved_six }
-    expect saved("pages/page-004.svg").count(">Class<") == 1
   })
 }
 
@@ -78,7 +40,22 @@ test "overnight appointments are saved with their real times, on the last date t
   })
 }
 
-test "with a sheet, it says how many there are and how to turn them over" with scenarios {
+// DejaVu Sans draws this name 22.6 mm long, or 19.2 mm at the smaller size. Its box is 18.4 mm wide
+// and 28.3 mm tall.
+test "an Armenian name that's too long for its box's width is turned to fit" with scenarios {
+  with_tool(() => {
+    lines = """
+      2027-03-05 | 10:00-12:00 | Աշխատատախտակ
+      2027-03-06 | 10:00-12:00 | Market
+      2027-03-07 | 10:00-12:00 | Աշխատատախտակ
+      """
+    expect run_planner(planner_text(march, lines)) == CommandResult { stdout: saved_six }
+    names = saved("pages/page-005.svg").lines().filter(line => line.contains(">Աշխատատախտակ<"))
+    expect names.size == 2 and names.all(line => line.contains("rotate(-90"))
+  })
+}
+
+test "a run with a sheet says how many sheets there are, and how to turn them over" with scenarios {
   with_tool(() => {
     (file, pages, sheets, edge) = each(
       (with_accounts("sheet: A4"), 132, "22 sheets, 3 pages", "short"),
@@ -119,7 +96,31 @@ test "with a sheet, it says how many there are and how to turn them over" with s
   })
 }
 
-test "if no page fits, nothing is saved or removed" with scenarios {
+test "commas that divide holes, weekdays or dates are read as a list" with scenarios {
+  with_tool(() => {
+    class = "every Mon,Wed except 2027-03-01,2027-03-08 | 9:00-10:00 | Class"
+    expect run_planner(planner_text(march, class, holes: "22.5, 41.5 , 44 mm"))
+      == CommandResult { stdout: saved_six }
+    expect saved("pages/page-004.svg").count(">Class<") == 1
+  })
+}
+
+test "a comma between two digits of the holes is refused, and nothing changes" with scenarios {
+  with_tool(() => {
+    expect run_command("june.txt -o pages").exit_code == 0
+    before = saved_pages()
+    holes = each("22,5, 41,5 mm", "22,41,60 mm", "2.2, 4.1, 11,1, 13 cm")
+    expect run_planner(planner_text(march, holes: holes)) == CommandResult {
+      exit_code: 1,
+      stderr: "planner: p.txt:3: expected a point for decimals and a space after each comma, "
+        + "but found '{holes}'\n",
+    }
+
+    expect saved_pages() == before
+  })
+}
+
+test "if no page fits on the sheet, nothing is saved or removed" with scenarios {
   with_tool(() => {
     expect run_command("june-a4.txt -o pages").exit_code == 0
     before = saved_files()
@@ -134,17 +135,18 @@ test "if no page fits, nothing is saved or removed" with scenarios {
   })
 }
 
-// DejaVu Sans draws this name 22.6 mm long, or 19.2 mm at the smaller size. Its box is 18.4 mm wide
-// and 28.3 mm tall.
-test "an Armenian name that's too long for its box's width is turned to fit" with scenarios {
+test "each failure has its message and exit code" with scenarios {
   with_tool(() => {
-    lines = """
-      2027-03-05 | 10:00-12:00 | Աշխատատախտակ
-      2027-03-06 | 10:00-12:00 | Market
-      2027-03-07 | 10:00-12:00 | Աշխատատախտակ
-      """
-    expect run_planner(planner_text(march, lines)) == CommandResult { stdout: saved_six }
-    names = saved("pages/page-005.svg").lines().filter(line => line.contains(">Աշխատատախտակ<"))
-    expect names.size == 2 and names.all(line => line.contains("rotate(-90"))
+    write_file("bad.txt", planner_text("2027-02-30"))
+    expect run_command("bad.txt -o pages") == CommandResult {
+      exit_code: 1,
+      stderr: "planner: bad.txt:1: expected a real date, written like 2027-03-05, but found '2027-02-30'\n",
+    }
+
+    expect run_command("none.txt -o pages")
+      == CommandResult { exit_code: 2, stderr: "planner: none.txt: no such file or folder\n" }
+    expect run_command("week.txt").exit_code == 2
+    expect run_command("week.txt -o bad.txt").exit_code == 3
+    expect read_file("pages/page-001.svg") is none
   })
 }
