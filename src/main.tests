@@ -19,6 +19,13 @@ test "the pages are saved with their numbers" with scenarios {
   })
 }
 
+test "Monday to Sunday takes two spreads if the week starts on Sunday" with scenarios {
+  with_tool(() => {
+    expect run_planner(planner_text(march, "week starts: Sunday"))
+      == CommandResult { stdout: "Saved 8 pages. Print them at actual size, on both sides.\n" }
+  })
+}
+
 test "overnight appointments are saved with their real times, on the last date too" with scenarios {
   with_tool(() => {
     lines = """
@@ -117,6 +124,16 @@ test "a comma between two digits of the holes is refused, and nothing changes" w
     }
 
     expect saved_pages() == before
+  })
+}
+
+test "a hole that breaks the page's edge is refused" with scenarios {
+  with_tool(() => {
+    expect run_planner(planner_text("2027-03-01 to 2027-03-14", holes: "22, 169 mm"))
+      == CommandResult {
+        exit_code: 1,
+        stderr: "planner: p.txt:3: the hole at 169 mm doesn't fit on a page that's 171 mm tall\n",
+      }
   })
 }
 

@@ -68,6 +68,15 @@ test "a reprint that's refused says why, and nothing is saved or removed" with s
   })
 }
 
+test "a list that isn't understood is refused before the planner file is read" with scenarios {
+  with_tool(() => {
+    expect run_command("none.txt --out pages --reprint 21,") == CommandResult {
+      exit_code: 2,
+      stderr: "planner: --reprint: expected pages such as 21-26,41,42, but found '21,'\n",
+    }
+  })
+}
+
 fn count_warning(had: Int, has: Int) -> Text {
   "planner: warning: the planner had {had} pages and now has {has}, so pages may have moved\n"
 }
@@ -107,10 +116,9 @@ test "a reprint warns if a week's list has gained or lost a page" with scenarios
 test "a reprint names the month and the list that still have the old time, once" with scenarios {
   set_time_limit(120s)
   with_tool(() => {
-    moved = planner_text("2027", "sheet: A4\n2027-03-04 | 15:00-15:05 | Call the bank")
-    expect run_planner(
-      planner_text("2027", "sheet: A4\n2027-03-04 | 10:00-10:05 | Call the bank")
-    ).stderr == ""
+    first = planner_text("2027", "sheet: A4\n2027-03-04 | 10:00-10:05 | Call the bank")
+    moved = first.replace("10:00-10:05", "15:00-15:05")
+    expect run_planner(first).stderr == ""
     expect run_planner(moved, "--reprint 27")
       == CommandResult { stdout: reprint_summary(132, "27-28"), stderr: changed_warning("25-26") }
     expect run_planner(moved, "--reprint 27")
@@ -135,6 +143,18 @@ test "the order in which I list the holes doesn't change a page, but moving one 
     expect run_planner(planner_text(march, "sheet: A4")).exit_code == 0
     expect run_planner(planner_text(march, "sheet: A4", holes: holes), "--reprint 1").stderr
       == stderr
+  })
+}
+
+test "each reprint in a row is compared with the one before it" with scenarios {
+  with_tool(() => {
+    (dates, titled) = ("2027-03-01 to 2027-03-14", "sheet: A4\ntitle: March")
+    expect run_planner(planner_text(dates, "sheet: A4"), "--reprint 8 --reprint 3,3")
+      == CommandResult { stdout: reprint_summary(8, "3-4, 7-8") }
+    expect run_planner(planner_text(dates, titled, holes: "149, 22 mm"), "--reprint 6")
+      == CommandResult { stdout: reprint_summary(8, "5-6"), stderr: changed_warning("1") }
+    expect run_planner(planner_text(dates, titled, holes: "148, 22 mm"), "--reprint 3-4")
+      == CommandResult { stdout: reprint_summary(8, "3-4"), stderr: changed_warning("1-2, 5-8") }
   })
 }
 

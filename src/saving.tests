@@ -1,7 +1,7 @@
 // Runs the command into a folder that has earlier pages, sheets or files of my own.
 import sim
 import server/scenarios { CommandResult, check_concurrent, read_file, run_command, write_file }
-import ./scenes { saved, saved_files, saved_pages, saved_six, with_tool }
+import ./scenes { planner_text, run_planner, saved, saved_files, saved_pages, saved_six, with_tool }
 
 test "a folder whose path ends in /. gets the pages" with scenarios {
   with_tool(() => {
@@ -52,6 +52,15 @@ test "nothing changes if someone else's file is named like a page" with scenario
     write_file("pages/page-003.svg", "mine")
     expect run_command("week.txt -o pages") == stopped_by("page-003.svg", not_a_page)
     expect saved("pages/page-002.svg").contains("June") and saved("pages/page-003.svg") == "mine"
+  })
+}
+
+test "a file of mine with a page's name in capitals stops the run too" with scenarios {
+  with_tool(() => {
+    write_file("pages/Page-003.SVG", "<svg/>\n")
+    expect run_planner(planner_text("2027-03-01 to 2027-03-14"))
+      == stopped_by("Page-003.SVG", not_a_page)
+    expect saved("pages/Page-003.SVG") == "<svg/>\n" and saved_pages().is_empty()
   })
 }
 

@@ -2,7 +2,7 @@
 import server/scenarios { CommandResult }
 import ./samples { MinuteOfDay, written }
 import ./scenes {
-  march, planner_text, run_planner, saved_six, sheets_summary, six_holes, with_tool,
+  march, planner_text, run_planner, saved, saved_six, sheets_summary, six_holes, with_tool,
 }
 
 fn unused_warning(title: Str) -> Text {
@@ -27,6 +27,20 @@ test "an appointment that's never drawn gets a warning" with scenarios {
     found = run_planner(planner_text("2027-01-04", lines))
     expect found.exit_code == 0
     expect found.stderr == unused_warning("Wrong year")
+  })
+}
+
+test "an overnight appointment starts on each of its dates, so two dates are two nights"
+    with scenarios {
+  with_tool(() => {
+    lines = """
+      2027-03-05 to 2027-03-06 | 22:00-6:00 | Two nights
+      2027-03-05 | 22:00-6:00 | One night
+      """
+    expect run_planner(planner_text("2027-03-07", lines))
+      == CommandResult { stdout: saved_six, stderr: unused_warning("One night") }
+    sunday = saved("pages/page-005.svg")
+    expect sunday.contains(">Two nights<") and sunday.contains(">until 6:00<")
   })
 }
 
