@@ -13,8 +13,10 @@ import ./page_list
 import ./pages
 import ./planner { Planner }
 import ./planner_file
+import ./printout { Printout }
 import ./reprint
 import ./stack { Stack }
+import ./values { Mistake }
 
 // So the claims of `folder.save` cover all that's done to anyone's files.
 claim never uses files except [files.read, folder.save]
@@ -33,6 +35,8 @@ Options is cli.Cli {
 fn report(exit_code: u8, message: Str) -> u8 {
   io.report(exit_code, "planner: {system.unquoted_line(message)}")
 }
+
+fn refuse_reprint(mistake: Mistake) -> u8 { report(2, "--reprint: {mistake.message}") }
 
 // A name can't be put after a Path that ends in "/.", but it can if the argument had a slash there.
 fn folder_path(argument: cli.File) -> Path {
@@ -63,7 +67,8 @@ fn print_warnings(planner: Planner) {
   }
 }
 
-fn print_reprint_warnings(changes: Changes, sheets: Stack) {
+fn print_reprint_warnings(changes: Changes, sheets: Printout) {
+  :reprint(stack) = sheets else return
   if changes.other_count() is some(had) {
     io.print_error(
       "planner: warning: the planner had {had} pages and now has {changes.saved.size}, "
@@ -71,7 +76,7 @@ fn print_reprint_warnings(changes: Changes, sheets: Stack) {
     )
   }
 
-  left_out = changes.left_out(sheets)
+  left_out = changes.left_out(stack)
   if not left_out.is_empty() {
     io.print_error(
       "planner: warning: these pages have changed too, and aren't on the sheets: "
@@ -84,23 +89,29 @@ fn counted(count: Int, noun: Str) -> Text {
   if count == 1 { "1 {noun}" } else { "{count} {noun}s" }
 }
 
-fn print_summary(page_count: Int, sheets: Stack?, is_reprint: Bool) {
-  stack = sheets
-    else return Console.print("Saved {page_count} pages. Print them at actual size, on both sides.")
+fn print_summary(page_count: Int, sheets: Printout) {
+  match sheets {
+    :no_sheets =>
+      Console.print("Saved {page_count} pages. Print them at actual size, on both sides.")
+    :whole(stack) => print_sheets_summary(page_count, stack)
+    :reprint(stack) => {
+      print_sheets_summary(page_count, stack)
+      Console.print("It holds pages {page_list.written(reprint.held_pages(stack))}.")
+    }
+  }
+}
 
+fn print_sheets_summary(page_count: Int, stack: Stack) {
   edge = if stack.sheet.is_landscape() { "short" } else { "long" }
   (used, places) = (counted(stack.sheet_count(), "sheet"), counted(stack.sheet.places(), "page"))
   Console.print("Saved {page_count} pages, and sheets.html with {used}, {places} to a side.")
   Console.print("Print it at actual size, on both sides, turning over on the {edge} edge.")
-  if is_reprint {
-    Console.print("It holds pages {page_list.written(reprint.held_pages(stack))}.")
-  }
 }
 
 fn main() -> u8 {
   options = cli.read<Options>("planner") catch e { return cli.report(e) }
-  listed = options.reprint.flat_map(list => page_list.parse(list)) catch mistake {
-    return report(2, "--reprint: {mistake.message}")
+  listed = options.reprint.flat_map(list => page_list.parse(list)) catch e {
+    return refuse_reprint(e)
   }
 
   text = io.read_text(options.file.path()) catch e { return report(2, e.unquoted()) }
@@ -112,15 +123,8 @@ fn main() -> u8 {
   print_warnings(planner)
 
   book = pages.plan(planner)
-  var sheets = pages.on_sheets(planner, book)
-  is_reprint = not options.reprint.is_empty()
-  if is_reprint {
-    sheets = reprint.choose(sheets, book.pages.size, listed) catch mistake {
-      return report(2, "--reprint: {mistake.message}")
-    }
-  }
-
-  html = sheets.map(stack => pages.to_html(planner, book, stack))
+  sheets = printout.choose(planner, book, listed) catch e { return refuse_reprint(e) }
+  html = sheets.to_html(planner, book)
   changes = folder.save(
     folder_path(options.out),
     book.pages.size,
@@ -136,7 +140,7 @@ fn main() -> u8 {
     return report(3, "couldn't save the pages: {reason}")
   }
 
-  if is_reprint and sheets is some(stack) { print_reprint_warnings(changes, stack) }
-  print_summary(book.pages.size, sheets, is_reprint)
+  print_reprint_warnings(changes, sheets)
+  print_summary(book.pages.size, sheets)
   0
 }
