@@ -1,5 +1,6 @@
-// Saves the pages in a folder, in place of any from an earlier run. The file of sheets is looked
-// after just as a page is, so it counts as one here.
+// Saves the pages in a folder, in place of any from an earlier run, and takes the fingerprints of
+// both for a reprint to compare. The file of sheets is replaced just as a page is, so it counts as
+// one here, but it has no fingerprint.
 import io
 import ./changes { Changes }
 import ./seal
@@ -89,6 +90,8 @@ fn earlier_pages(folder: Path) -> List<Text> {
 }
 
 // Saves `count` pages, and then any sheets. `page` returns the one at an index.
+// Returns the fingerprints of the pages that it removed and of those that it saved. They're taken
+// here because the earlier pages can only be read while the folder is locked, before they go.
 pub fn save(folder: Path, count: Size, sheets: Str?, page: fn(Size) -> Text) -> Changes {
   // A file is only removed if it was read, and had the seal for its name and its contents.
   claim before io.remove(path, _) {

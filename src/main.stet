@@ -59,7 +59,9 @@ fn save(out: cli.File, planner: Planner, book: Book, sheets: Printout) -> Change
   folder.save(folder_path(out), book.pages.size, html, index => pages.to_svg(planner, book, index))
 }
 
-// A name can't be put after a Path that ends in "/.", but it can if the argument had a slash there.
+// Each file is saved as "{folder}/{name}". Stet calls that an invalid path if the folder ends in
+// "/.", so `--out pages/.` would save nothing. It accepts "pages/./", which is the same folder.
+// The slash is added as a Setting, since ordinary text can't become a whole Path.
 fn folder_path(argument: cli.File) -> Path {
   if not argument.text().ends_with("/.") { return argument.path() }
 
