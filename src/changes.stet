@@ -1,6 +1,6 @@
 // Compares the pages that a run saved with those that it replaced.
-import ./page_list { PageRange, are_apart, names }
-import ./reprint { holds }
+import ./page_list { PageRange, rise_with_gaps, names }
+import ./reprint { has_page }
 import ./stack { Stack }
 import ./svg { Fingerprint }
 
@@ -32,10 +32,10 @@ pub fn Changes.other_count(self) -> Size? {
 pub fn Changes.left_out(self, sheets: Stack) -> List<PageRange> {
   claim every page: Int {
     names(result, page)
-      == (not @earlier.is_empty() and @has_changed(page) and not holds(sheets.leaves, page))
+      == (not @earlier.is_empty() and @has_changed(page) and not has_page(sheets.leaves, page))
   }
 
-  claim are_apart(result)
+  claim rise_with_gaps(result)
 
   if @earlier.is_empty() { return [] }
 
@@ -43,7 +43,8 @@ pub fn Changes.left_out(self, sheets: Stack) -> List<PageRange> {
   var runs = List<PageRange>()
   for index, fingerprint in @saved {
     invariant every done: Int {
-      names(runs, done) == (done <= index and @has_changed(done) and not holds(sheets.leaves, done))
+      names(runs, done)
+        == (done <= index and @has_changed(done) and not has_page(sheets.leaves, done))
     }
 
     page = index + 1

@@ -15,7 +15,7 @@ fn extent(border: Int, printer_margin: Int) -> (Int, Int)? {
   (gap, min(gap + max_length, border))
 }
 
-spec fn are_apart(a: Rect, b: Rect) -> Bool {
+spec fn is_clear_of(a: Rect, b: Rect) -> Bool {
   max(a.left, a.right) < b.left
     or b.right < min(a.left, a.right)
     or max(a.top, a.bottom) < b.top
@@ -24,7 +24,7 @@ spec fn are_apart(a: Rect, b: Rect) -> Bool {
 
 pub fn draw(sheet: Sheet) -> List<Mark> {
   // No mark touches the grid, where the pages are.
-  claim every mark in result { mark is :line(_, ends) and are_apart(ends, sheet.grid()) }
+  claim every mark in result { mark is :line(_, ends) and is_clear_of(ends, sheet.grid()) }
 
   grid = sheet.grid()
   xs = List.filled_by(sheet.columns + 1, column => grid.left + column * sheet.binder.width)

@@ -9,7 +9,7 @@ pub spec fn names(ranges: [PageRange], page: Int) -> Bool {
 }
 
 // Says that they rise, and that no two could be joined.
-pub spec fn are_apart(ranges: [PageRange]) -> Bool {
+pub spec fn rise_with_gaps(ranges: [PageRange]) -> Bool {
   every at in 1..ranges.size { ranges[at - 1].last + 1 < ranges[at].first }
 }
 
@@ -33,13 +33,14 @@ fn ends(item: Str) -> (Size, Size)? {
 
 // Adds later pages to a list, as part of its last range if they follow on from that.
 pub fn extend(edit ranges: List<PageRange>, later: PageRange) {
-  proved require are_apart(ranges) and if ranges.last() is some(range) { range.last < later.first }
+  proved require rise_with_gaps(ranges)
+    and if ranges.last() is some(range) { range.last < later.first }
 
   claim every page: Int {
     names(ranges, page) == (names(old ranges, page) or later.first <= page <= later.last)
   }
 
-  claim are_apart(ranges) and ranges.last()?.last == later.last
+  claim rise_with_gaps(ranges) and ranges.last()?.last == later.last
 
   if ranges.last() is some(range) and range.last + 1 == later.first {
     ranges[ranges.size - 1] = PageRange { first: range.first, last: later.last }

@@ -1,10 +1,10 @@
 // Chooses the leaves for a reprint. A new leaf takes an old one's place in the binder, so it gets
 // both of its pages, even if only one was listed.
-import ./page_list { PageRange, are_apart, names }
+import ./page_list { PageRange, rise_with_gaps, names }
 import ./stack { Leaf, Stack }
 import ./values { Mistake }
 
-pub spec fn holds(leaves: [Leaf], page: Int) -> Bool {
+pub spec fn has_page(leaves: [Leaf], page: Int) -> Bool {
   any leaf in leaves { page == 2 * leaf + 1 or page == 2 * leaf + 2 }
 }
 
@@ -21,7 +21,7 @@ pub fn choose(take whole: Stack?, page_count: Size, listed: [PageRange]) -> Stac
   // Every page that I list is there, and no leaf is printed for nothing.
   claim if succeeds {
     every page: Int {
-      if names(listed, page) { holds(result.leaves, page) }
+      if names(listed, page) { has_page(result.leaves, page) }
     }
   }
 
@@ -49,8 +49,8 @@ pub fn choose(take whole: Stack?, page_count: Size, listed: [PageRange]) -> Stac
 
 // Returns the pages that are on the sheets, with each run of numbers as one range.
 pub fn held_pages(stack: Stack) -> List<PageRange> {
-  claim every page: Int { names(result, page) == holds(stack.leaves, page) }
-  claim are_apart(result)
+  claim every page: Int { names(result, page) == has_page(stack.leaves, page) }
+  claim rise_with_gaps(result)
 
   var runs = List<PageRange>()
   for leaf in stack.leaves {

@@ -13,7 +13,7 @@ pub type Sheet {
   pub readonly rows: Size,
 }
   claim @binder.width > 0 and @binder.height > 0
-  claim holds(@binder, @width, @height, @printer_margin, @columns, @rows)
+  claim grid_fits(@binder, @width, @height, @printer_margin, @columns, @rows)
 
 // Says that a centered line of pages stays on the sheet, and that the border at each end plus the
 // page's margin is at least the printer's. It's doubled, so that a border needn't be rounded.
@@ -21,7 +21,7 @@ spec fn spans(count: Int, page: Int, length: Int, margin: Int, printer_margin: I
   count >= 1 and count * page <= length and length - count * page + 2 * margin >= 2 * printer_margin
 }
 
-spec fn holds(
+spec fn grid_fits(
   binder: Binder,
   width: Int,
   height: Int,
@@ -45,8 +45,8 @@ pub fn fit(binder: Binder, size: (Length, Length), printer_margin: Length) -> Sh
 
   // No grid that fits either way has more places, and no portrait one has as many as a landscape.
   claim every columns: Int, rows: Int {
-    if holds(binder, size.0, size.1, printer_margin, columns, rows)
-        or holds(binder, size.1, size.0, printer_margin, columns, rows) {
+    if grid_fits(binder, size.0, size.1, printer_margin, columns, rows)
+        or grid_fits(binder, size.1, size.0, printer_margin, columns, rows) {
       result is some(sheet) and columns * rows <= sheet.places()
     }
   }
@@ -54,7 +54,7 @@ pub fn fit(binder: Binder, size: (Length, Length), printer_margin: Length) -> Sh
   claim every columns: Int, rows: Int {
     if result is some(sheet)
         and sheet.is_landscape()
-        and holds(binder, sheet.height, sheet.width, printer_margin, columns, rows) {
+        and grid_fits(binder, sheet.height, sheet.width, printer_margin, columns, rows) {
       columns * rows < sheet.places()
     }
   }
@@ -75,7 +75,7 @@ fn fill(binder: Binder, width: Length, height: Length, printer_margin: Length) -
   require binder.has_room()
 
   claim every columns: Int, rows: Int {
-    if holds(binder, width, height, printer_margin, columns, rows) {
+    if grid_fits(binder, width, height, printer_margin, columns, rows) {
       result is some(sheet) and columns * rows <= sheet.places()
     }
   }
