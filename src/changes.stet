@@ -1,5 +1,6 @@
 // Compares the pages that a run saved with those that it replaced.
 import ./page_list { PageRange, rise_with_gaps, names }
+import ./paging { leaf_of }
 import ./reprint { has_page }
 import ./stack { Stack }
 import ./svg { Fingerprint }
@@ -49,7 +50,7 @@ pub fn Changes.left_out(self, sheets: Stack) -> List<PageRange> {
 
     page = index + 1
     is_the_same = @earlier.get(page) is some(found) and found == [fingerprint]
-    if not is_the_same and not printed.has(index / 2) {
+    if not is_the_same and not printed.has(leaf_of(page)) {
       page_list.extend(edit runs, PageRange { first: page, last: page })
     }
   }

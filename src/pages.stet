@@ -4,6 +4,7 @@ import ./book { Book }
 import ./frame { Frame }
 import ./marks { Mark, timetable }
 import ./month_pages
+import ./paging
 import ./plain_pages
 import ./planner { Planner }
 import ./sheets_html
@@ -63,7 +64,7 @@ pub fn on_sheets(planner: Planner, pages: Book) -> Stack? {
     2 * stack.leaves.size == pages.pages.size and every at, leaf in stack.leaves { leaf == at }
   }
 
-  Stack { sheet: try planner.sheet, leaves: List.filled_by(pages.pages.size / 2, leaf => leaf) }
+  Stack { sheet: try planner.sheet, leaves: paging.all_leaves(pages.pages.size) }
 }
 
 pub fn to_html(planner: Planner, pages: Book, stack: Stack) -> Text {

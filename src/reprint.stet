@@ -1,11 +1,16 @@
 // Chooses the leaves for a reprint. A new leaf takes an old one's place in the binder, so it gets
 // both of its pages, even if only one was listed.
 import ./page_list { PageRange, rise_with_gaps, names }
-import ./stack { Leaf, Stack }
+import ./paging { Leaf, page_on }
+import ./stack { Stack }
 import ./values { Mistake }
 
 pub spec fn has_page(leaves: [Leaf], page: Int) -> Bool {
   any leaf in leaves { page == 2 * leaf + 1 or page == 2 * leaf + 2 }
+}
+
+fn pages_of(leaf: Leaf) -> PageRange {
+  PageRange { first: page_on(leaf, :front), last: page_on(leaf, :back) }
 }
 
 // Returns the stack for the listed pages. `whole` is the one for all `page_count` pages, if the
@@ -36,7 +41,8 @@ pub fn choose(take whole: Stack?, page_count: Size, listed: [PageRange]) -> Stac
   }
 
   leaves = stack.leaves.filter(leaf => {
-    listed.any(range => range.first <= 2 * leaf + 2 and 2 * leaf + 1 <= range.last)
+    pages = pages_of(leaf)
+    listed.any(range => range.first <= pages.last and pages.first <= range.last)
   })
 
   prove every page in 1..=page_count {
@@ -53,9 +59,7 @@ pub fn held_pages(stack: Stack) -> List<PageRange> {
   claim rise_with_gaps(result)
 
   var runs = List<PageRange>()
-  for leaf in stack.leaves {
-    page_list.extend(edit runs, PageRange { first: 2 * leaf + 1, last: 2 * leaf + 2 })
-  }
+  for leaf in stack.leaves { page_list.extend(edit runs, pages_of(leaf)) }
 
   runs
 }

@@ -45,8 +45,8 @@ fn head(sheet: Sheet) -> Text {
 
 fn side(sheet: Sheet, face: Face, pages: [Placed], draw: fn(Size) -> List<Mark>) -> Html {
   (width, height) = (in_mm(sheet.width), in_mm(sheet.height))
-  drawings = pages.map(page => {
-    (index, area) = (page.index, page.area)
+  drawings = pages.map(placed => {
+    (index, area) = (placed.page - 1, placed.area)
     svg.nested_page(sheet.binder, book.side_at(index), draw(index), index + 1, area.left, area.top)
   })
 

@@ -1,17 +1,14 @@
 // Puts the pages on a stack of sheets, so that it can be cut and piled up without sorting.
-// A leaf is an odd page with the next page on its back. Leaves, sheets and places count from 0.
+// Sheets and places count from 0, as leaves do.
 import ./geometry { Rect }
+import ./paging { Leaf, PageNumber, page_on }
 import ./sheet { Face, Sheet }
-
-// There are half as many leaves as pages, whose count is a Size.
-pub type Leaf = Int where 0 <= it < 1 << 55
 
 // `leaves` are those of the planner's leaves that are printed.
 pub data Stack { sheet: Sheet, leaves: List<Leaf> }
   where every at in 1..leaves.size { leaves[at - 1] < leaves[at] }
 
-// `index` is one less than the page's number.
-pub data Placed { index: Size, area: Rect }
+pub data Placed { page: PageNumber, area: Rect }
 
 pub fn Stack.sheet_count(self) -> Size {
   // These have room for every leaf, and one fewer wouldn't.
@@ -27,16 +24,16 @@ pub fn Stack.pages_on(self, number: Size, face: Face) -> List<Placed> {
 
   // Each is on one of the stack's leaves, in a place of its own. The odd pages are on the fronts.
   claim result.size <= @sheet.places()
-  claim every place, page in result {
-    @leaves.has(page.index / 2)
-      and (page.index % 2 == 0) == (face == :front)
-      and page.area == @sheet.area(place, face)
+  claim every place, placed in result {
+    @leaves.has((placed.page - 1) / 2)
+      and (placed.page % 2 == 1) == (face == :front)
+      and placed.area == @sheet.area(place, face)
   }
 
   filled = (@leaves.size - number).ceil_div(@sheet_count())
   List.filled_by(filled, place => {
     leaf = @leaves[place * @sheet_count() + number]
-    Placed { index: 2 * leaf + Int(face), area: @sheet.area(place, face) }
+    Placed { page: page_on(leaf, face), area: @sheet.area(place, face) }
   })
 }
 
@@ -46,7 +43,7 @@ pub proof fn a_page_is_printed(stack: Stack, at: Size, face: Face) {
 
   spec (number, place) = (at % stack.sheet_count(), at / stack.sheet_count())
   spec side = stack.pages_on(number, face)
-  claim place < side.size and side[place].index == 2 * stack.leaves[at] + Int(face)
+  claim place < side.size and side[place].page == 2 * stack.leaves[at] + 1 + Int(face)
 }
 
 // Each place's back has the page after its front's, or else both are blank.
@@ -55,7 +52,7 @@ pub proof fn backs_follow_fronts(stack: Stack, number: Size) {
 
   claim stack.pages_on(number, :back).size == stack.pages_on(number, :front).size
   claim every place, front in stack.pages_on(number, :front) {
-    stack.pages_on(number, :back)[place].index == front.index + 1
+    stack.pages_on(number, :back)[place].page == front.page + 1
   }
 }
 
@@ -70,6 +67,6 @@ pub proof fn the_pile_is_in_order(stack: Stack, upper: Position, lower: Position
   require lower.place < stack.pages_on(lower.number, :front).size
   require upper.place < lower.place or (upper.place == lower.place and upper.number < lower.number)
 
-  claim stack.pages_on(upper.number, :back)[upper.place].index
-    < stack.pages_on(lower.number, :front)[lower.place].index
+  claim stack.pages_on(upper.number, :back)[upper.place].page
+    < stack.pages_on(lower.number, :front)[lower.place].page
 }

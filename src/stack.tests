@@ -5,8 +5,8 @@ import ./samples { a4_for, personal }
 // Returns the numbers of a side's pages, as they're read: left to right, and then down.
 fn Stack.reads(self, number: Size, face: Face) -> List<Int> {
   @pages_on(number, face)
-    .sorted_by(page => (page.area.top, page.area.left))
-    .map(page => page.index + 1)
+    .sorted_by(placed => (placed.area.top, placed.area.left))
+    .map(placed => placed.page)
 }
 
 test "a year of Personal pages takes 22 sheets of A4" {
@@ -48,15 +48,15 @@ test "cut and piled up, the pages are in order" (
   // A pile is known by its top and its left, as seen from the front.
   var piles = Map<(Int, Int), List<Int>>()
   for number in 0..stack.sheet_count() {
-    for page in stack.pages_on(number, :front) {
-      piles.get_or_insert((page.area.top, page.area.left), []).push(page.index)
+    for Placed { page, area } in stack.pages_on(number, :front) {
+      piles.get_or_insert((area.top, area.left), []).push(page)
     }
 
-    for page in stack.pages_on(number, :back) {
-      piles.get_or_insert((page.area.top, stack.sheet.width - page.area.right), []).push(page.index)
+    for Placed { page, area } in stack.pages_on(number, :back) {
+      piles.get_or_insert((area.top, stack.sheet.width - area.right), []).push(page)
     }
   }
 
   piled = piles.entry_list().sorted_by(pile => pile.key).flat_map(pile => pile.value)
-  expect piled == leaves.flat_map(leaf => [2 * leaf, 2 * leaf + 1])
+  expect piled == leaves.flat_map(leaf => [2 * leaf + 1, 2 * leaf + 2])
 }
