@@ -1,8 +1,9 @@
-// The order of the pages. Page 1 lies on the right, so odd pages are right pages.
+// The order of the pages.
 import time { Date, YearMonth }
 import ./binder { Side }
 import ./calendar { DateRange, Week, Weekday }
 import ./listing { Line }
+import ./paging { PageNumber, side_of }
 
 // Two pages that are read together.
 pub type Spread = month(YearMonth) | week(Week)
@@ -13,23 +14,20 @@ pub type Page =
   | half(Spread, Side)
   | continued(Week, List<Line>)  // lists what there was no room for on the week's spread
 
-// Returns the side of the page at this index, which is one less than its number.
-pub fn side_at(index: Size) -> Side {
-  claim (result == :left) == ((index + 1) % 2 == 0)
-
-  if index % 2 == 0 { :right } else { :left }
-}
-
 pub type Book { pub readonly pages: List<Page> }
   // Each half of a spread lies on its own side, and the other half faces it.
   claim every index, page in @pages {
     if page is :half(spread, side) {
-      side == side_at(index) and match side {
+      side == side_of(index + 1) and match side {
         :left => index + 1 < @pages.size and @pages[index + 1] == :half(spread, :right)
         :right => index > 0 and @pages[index - 1] == :half(spread, :left)
       }
     }
   }
+
+pub fn Book.page_count(self) -> Size { @pages.size }
+
+pub fn Book.page(self, number: PageNumber) -> read Page { @pages[number - 1] }
 
 fn Book.add_single(edit self, take page: Page) {
   require page is not :half(_, _)
@@ -39,7 +37,7 @@ fn Book.add_single(edit self, take page: Page) {
 
 // Adds a note page if the next page wouldn't otherwise lie on this side.
 fn Book.turn_to(edit self, side: Side) {
-  if side_at(@pages.size) != side { @add_single(:notes) }
+  if side_of(@page_count() + 1) != side { @add_single(:notes) }
 }
 
 fn Book.add_spread(edit self, spread: Spread) {

@@ -1,20 +1,23 @@
 // Compares the pages that a run saved with those that it replaced.
-import ./page_list { PageRange, rise_with_gaps, names }
+import ./page_list { PageRange, names, rise_with_gaps }
 import ./paging { leaf_of }
 import ./reprint { has_page }
 import ./stack { Stack }
 import ./svg { Fingerprint }
 
-// `earlier` goes by the page's number. Two files can have one number, as page-007.svg and
-// page-0007.svg do. `saved` is in order, from page 1.
-pub data Changes { earlier: Map<Size, List<Fingerprint>> = Map(), saved: List<Fingerprint> = [] }
+// Both go by the page's number. `saved` has every page from 1 up. `earlier` has the numbers in the
+// files' names, and two files can have one number, as page-007.svg and page-0007.svg do.
+pub data Changes {
+  earlier: Map<Size, List<Fingerprint>> = Map(),
+  saved: Map<Size, Fingerprint> = Map(),
+}
 
 spec fn Changes.is_highest(self, number: Size) -> Bool {
   @earlier.has(number) and every other, _ in @earlier { other <= number }
 }
 
 spec fn Changes.has_changed(self, page: Int) -> Bool {
-  1 <= page <= @saved.size and @earlier.get(page) != [@saved[page - 1]]
+  1 <= page <= @saved.size and @saved.get(page) is some(now) and @earlier.get(page) != [now]
 }
 
 // Returns the highest earlier page number, unless that's the new count or there were no pages.
@@ -42,13 +45,13 @@ pub fn Changes.left_out(self, sheets: Stack) -> List<PageRange> {
 
   printed = Set.of(sheets.leaves)
   var runs = List<PageRange>()
-  for index, fingerprint in @saved {
+  for page in 1..=@saved.size {
     invariant every done: Int {
       names(runs, done)
-        == (done <= index and @has_changed(done) and not has_page(sheets.leaves, done))
+        == (done < page and @has_changed(done) and not has_page(sheets.leaves, done))
     }
 
-    page = index + 1
+    fingerprint = @saved[page]
     is_the_same = @earlier.get(page) is some(found) and found == [fingerprint]
     if not is_the_same and not printed.has(leaf_of(page)) {
       page_list.extend(edit runs, PageRange { first: page, last: page })

@@ -3,6 +3,7 @@
 // one here, but it has no fingerprint.
 import io
 import ./changes { Changes }
+import ./paging { PageNumber }
 import ./seal
 import ./svg
 
@@ -89,10 +90,10 @@ fn earlier_pages(folder: Path) -> List<Text> {
   names
 }
 
-// Saves `count` pages, and then any sheets. `page` returns the one at an index.
+// Saves `count` pages, and then any sheets. `page` returns the one with a number.
 // Returns the fingerprints of the pages that it removed and of those that it saved. They're taken
 // here because the earlier pages can only be read while the folder is locked, before they go.
-pub fn save(folder: Path, count: Size, sheets: Str?, page: fn(Size) -> Text) -> Changes {
+pub fn save(folder: Path, count: Size, sheets: Str?, page: fn(PageNumber) -> Text) -> Changes {
   // A file is only removed if it was read, and had the seal for its name and its contents.
   claim before io.remove(path, _) {
     any name: Text {
@@ -129,10 +130,10 @@ pub fn save(folder: Path, count: Size, sheets: Str?, page: fn(Size) -> Text) -> 
     }
   }
 
-  for index in 0..count {
-    (name, drawing) = (page_name(index + 1, count), page(index))
+  for number in 1..=count {
+    (name, drawing) = (page_name(number, count), page(number))
     io.save_new(page_path(folder, name), seal.sealed(name, drawing))
-    changes.saved.push(svg.fingerprint(drawing))
+    changes.saved[number] = svg.fingerprint(drawing)
   }
 
   if sheets is some(html) {

@@ -50,13 +50,13 @@ fn main() -> u8 {
   }
 
   warn(messages.reprint_warnings(sheets, changes))
-  Console.print(messages.summary(book.pages.size, sheets))
+  Console.print(messages.summary(book.page_count(), sheets))
   0
 }
 
 fn save(out: cli.File, planner: Planner, book: Book, sheets: Printout) -> Changes {
   html = sheets.to_html(planner, book)
-  folder.save(folder_path(out), book.pages.size, html, index => pages.to_svg(planner, book, index))
+  folder.save(folder_path(out), book.page_count(), html, page => pages.to_svg(planner, book, page))
 }
 
 // Each file is saved as "{folder}/{name}". Stet calls that an invalid path if the folder ends in

@@ -4,7 +4,7 @@ import ./book { Book }
 import ./frame { Frame }
 import ./marks { Mark, timetable }
 import ./month_pages
-import ./paging
+import ./paging { PageNumber, side_of }
 import ./plain_pages
 import ./planner { Planner }
 import ./sheets_html
@@ -29,17 +29,17 @@ pub fn plan(planner: Planner) -> Book {
   )
 }
 
-pub fn draw(planner: Planner, pages: Book, index: Size) -> List<Mark> {
+pub fn draw(planner: Planner, book: Book, number: PageNumber) -> List<Mark> {
   // A week's page shows the columns that `plan` counts, laid out for the side that it lies on.
-  claim if pages.pages[index] is :half(:week(week), _) {
-    week_pages.shows_week(timetable(result), planner, week, book.side_at(index))
+  claim if book.pages[number - 1] is :half(:week(week), _) {
+    week_pages.shows_week(timetable(result), planner, week, side_of(number))
   }
 
   // Only spreads have dates and boxes.
-  claim if pages.pages[index] is not :half(_, _) { timetable(result) == [] }
+  claim if book.pages[number - 1] is not :half(_, _) { timetable(result) == [] }
 
-  frame = Frame(planner.binder, book.side_at(index))
-  var page = match pages.pages[index] {
+  frame = Frame(planner.binder, side_of(number))
+  var page = match book.page(number) {
     :title(text) => return plain_pages.title(frame, text, planner.range)
     :notes => plain_pages.notes(frame)
     :half(:month(month), side) => month_pages.draw(planner, month, side)
@@ -47,26 +47,26 @@ pub fn draw(planner: Planner, pages: Book, index: Size) -> List<Mark> {
     :continued(week, lines) => week_pages.draw_continued(planner, week, lines, frame.side)
   }
 
-  page.push(frame.page_number(index + 1))
+  page.push(frame.page_number(number))
   page
 }
 
-pub fn to_svg(planner: Planner, pages: Book, index: Size) -> Text {
-  svg.page(planner.binder, book.side_at(index), draw(planner, pages, index))
+pub fn to_svg(planner: Planner, book: Book, number: PageNumber) -> Text {
+  svg.page(planner.binder, side_of(number), draw(planner, book, number))
 }
 
 // Returns the sheets that the pages are printed on, if the planner asks for any.
-pub fn on_sheets(planner: Planner, pages: Book) -> Stack? {
-  proved require pages.pages.size % 2 == 0
+pub fn on_sheets(planner: Planner, book: Book) -> Stack? {
+  proved require book.pages.size % 2 == 0
 
   claim result?.sheet == planner.sheet
   claim if result is some(stack) {
-    2 * stack.leaves.size == pages.pages.size and every at, leaf in stack.leaves { leaf == at }
+    2 * stack.leaves.size == book.pages.size and every at, leaf in stack.leaves { leaf == at }
   }
 
-  Stack { sheet: try planner.sheet, leaves: paging.all_leaves(pages.pages.size) }
+  Stack { sheet: try planner.sheet, leaves: paging.all_leaves(book.page_count()) }
 }
 
-pub fn to_html(planner: Planner, pages: Book, stack: Stack) -> Text {
-  sheets_html.document(stack, index => draw(planner, pages, index))
+pub fn to_html(planner: Planner, book: Book, stack: Stack) -> Text {
+  sheets_html.document(stack, number => draw(planner, book, number))
 }

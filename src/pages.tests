@@ -4,13 +4,13 @@ import ./inspect { strays, texts }
 import ./samples { MinuteOfDay, binders, dates, personal, with_appointments, written }
 
 fn draw_all(planner: Planner) -> List<List<Mark>> {
-  pages = plan(planner)
-  List.filled_by(pages.pages.size, index => draw(planner, pages, index))
+  book = plan(planner)
+  List.filled_by(book.page_count(), index => draw(planner, book, index + 1))
 }
 
 fn stays_inside(planner: Planner) {
   for index, page in draw_all(planner) {
-    expect strays(page, planner.binder.writing_area(book.side_at(index))) == []
+    expect strays(page, planner.binder.writing_area(side_of(index + 1))) == []
   }
 }
 

@@ -14,7 +14,7 @@ pub fn choose(planner: Planner, book: Book, listed: [PageRange]) -> Printout {
 
   whole = pages.on_sheets(planner, book)
   if not listed.is_empty() {
-    return :reprint(reprint.choose(whole, book.pages.size, listed))
+    return :reprint(reprint.choose(whole, book.page_count(), listed))
   }
 
   if take whole is some(stack) { :whole(stack) } else { :no_sheets }

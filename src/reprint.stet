@@ -1,6 +1,6 @@
 // Chooses the leaves for a reprint. A new leaf takes an old one's place in the binder, so it gets
 // both of its pages, even if only one was listed.
-import ./page_list { PageRange, rise_with_gaps, names }
+import ./page_list { PageRange, names, rise_with_gaps }
 import ./paging { Leaf, page_on }
 import ./stack { Stack }
 import ./values { Mistake }
@@ -60,6 +60,5 @@ pub fn held_pages(stack: Stack) -> List<PageRange> {
 
   var runs = List<PageRange>()
   for leaf in stack.leaves { page_list.extend(edit runs, pages_of(leaf)) }
-
   runs
 }

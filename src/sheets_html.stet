@@ -1,15 +1,15 @@
 // Writes a stack of sheets as one HTML file, which a browser prints a side at a time.
 import markup
-import ./book
 import ./cut_marks
 import ./geometry { in_mm }
 import ./marks { Mark }
+import ./paging { PageNumber, side_of }
 import ./sheet { Face, Sheet }
 import ./stack { Placed, Stack }
 import ./svg
 
-// `draw` returns the marks of the page at an index.
-pub fn document(stack: Stack, draw: fn(Size) -> List<Mark>) -> Text {
+// `draw` returns the marks of the page with a number.
+pub fn document(stack: Stack, draw: fn(PageNumber) -> List<Mark>) -> Text {
   var html = head(stack.sheet)
   for number in 0..stack.sheet_count() {
     for face in Face.all {
@@ -43,11 +43,11 @@ fn head(sheet: Sheet) -> Text {
     """
 }
 
-fn side(sheet: Sheet, face: Face, pages: [Placed], draw: fn(Size) -> List<Mark>) -> Html {
+fn side(sheet: Sheet, face: Face, pages: [Placed], draw: fn(PageNumber) -> List<Mark>) -> Html {
   (width, height) = (in_mm(sheet.width), in_mm(sheet.height))
   drawings = pages.map(placed => {
-    (index, area) = (placed.page - 1, placed.area)
-    svg.nested_page(sheet.binder, book.side_at(index), draw(index), index + 1, area.left, area.top)
+    Placed { page, area } = placed
+    svg.nested_page(sheet.binder, side_of(page), draw(page), page, area.left, area.top)
   })
 
   cuts: List<Mark> = if face == :front { cut_marks.draw(sheet) } else { [] }

@@ -2,8 +2,8 @@ import ./marks { Label }
 import ./samples { a4_for, personal }
 
 fn eight_pages(text: Str) -> Text {
-  document(Stack { sheet: a4_for(personal), leaves: [0, 1, 2, 3] }, index => {
-    [:label(Label { role: :caption, text: "{text}{index + 1}", size: 2000, x: 0, y: 0 })]
+  document(Stack { sheet: a4_for(personal), leaves: [0, 1, 2, 3] }, page => {
+    [:label(Label { role: :caption, text: "{text}{page}", size: 2000, x: 0, y: 0 })]
   })
 }
 
