@@ -1,5 +1,4 @@
 // Writes a stack of sheets as one HTML file, which a browser prints a side at a time.
-import markup
 import ./cut_marks
 import ./geometry { in_mm }
 import ./marks { Mark }
@@ -13,8 +12,7 @@ pub fn document(stack: Stack, draw: fn(PageNumber) -> List<Mark>) -> Text {
   var html = head(stack.sheet)
   for number in 0..stack.sheet_count() {
     for face in Face.all {
-      // `xml` replaces the characters that a page's own file can't have, so the two look alike.
-      html.add(side(stack.sheet, face, stack.pages_on(number, face), draw).xml())
+      html.add(side(stack.sheet, face, stack.pages_on(number, face), draw))
     }
   }
 
@@ -43,7 +41,8 @@ fn head(sheet: Sheet) -> Text {
     """
 }
 
-fn side(sheet: Sheet, face: Face, pages: [Placed], draw: fn(PageNumber) -> List<Mark>) -> Html {
+// This is Text too, since `svg` has already escaped the pages.
+fn side(sheet: Sheet, face: Face, pages: [Placed], draw: fn(PageNumber) -> List<Mark>) -> Text {
   (width, height) = (in_mm(sheet.width), in_mm(sheet.height))
   drawings = pages.map(placed => {
     Placed { page, area } = placed
@@ -53,7 +52,7 @@ fn side(sheet: Sheet, face: Face, pages: [Placed], draw: fn(PageNumber) -> List<
   cuts: List<Mark> = if face == :front { cut_marks.draw(sheet) } else { [] }
   """
     <svg class="{face.name}" width="{width}mm" height="{height}mm" viewBox="0 0 {width} {height}">
-    {drawings}{cuts.map(svg.element)}</svg>
+    {drawings.join("")}{svg.elements(cuts)}</svg>
 
     """
 }

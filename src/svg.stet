@@ -12,31 +12,37 @@ pub const signature = "A page of a ring binder planner"
 // around a hole.
 const pen_allowance = 200
 
-// The marks are clipped to the writing area, so that not even a font that's wider than expected can
-// reach a hole. Outside it are only guides for cutting and punching.
+// Returns a page as a file of its own.
 pub fn page(paper: Binder, side: Side, marks: [Mark]) -> Text {
   (width, height) = (in_mm(paper.width), in_mm(paper.height))
-  document: Html = """
+  """
     <svg xmlns="http://www.w3.org/2000/svg" width="{width}mm" height="{height}mm" viewBox="0 0 {width} {height}">
-    {guides(paper, side)}<clipPath id="writing-area">{clip(paper, side)}</clipPath>
-    <g clip-path="url(#writing-area)" font-family="Helvetica, Arial, 'Liberation Sans', sans-serif" text-rendering="geometricPrecision">
-    {marks.map(element)}</g>
-    </svg>
+    {drawing(paper, side, marks, "writing-area")}</svg>
 
     """
-  document.xml()
 }
 
-// Returns the same drawing as `page`, to go at (x, y) in a larger one. An id is for a whole
-// document, so the page's number keeps it from being clipped to another page's writing area.
-pub fn nested_page(paper: Binder, side: Side, marks: [Mark], number: Int, x: Int, y: Int) -> Html {
+// Returns a page to go at (x, y) in a larger drawing. An id is for a whole document, so the page's
+// number keeps it from being clipped to another page's writing area.
+pub fn nested_page(paper: Binder, side: Side, marks: [Mark], number: Int, x: Int, y: Int) -> Text {
   (width, height) = (in_mm(paper.width), in_mm(paper.height))
   """
     <svg x="{in_mm(x)}" y="{in_mm(y)}" width="{width}" height="{height}" viewBox="0 0 {width} {height}">
-    {guides(paper, side)}<clipPath id="writing-area-{number}">{clip(paper, side)}</clipPath>
-    <g clip-path="url(#writing-area-{number})" font-family="Helvetica, Arial, 'Liberation Sans', sans-serif" text-rendering="geometricPrecision">
-    {marks.map(element)}</g>
-    </svg>
+    {drawing(paper, side, marks, "writing-area-{number}")}</svg>
+
+    """
+}
+
+// The marks are clipped to the writing area, so that not even a font that's wider than expected can
+// reach a hole. Outside it are only guides for cutting and punching.
+//
+// This is Text because an Html can't be given the id that `clip-path` refers to. Nothing is escaped
+// here, so a user's words have to come through `elements`.
+fn drawing(paper: Binder, side: Side, marks: [Mark], clip_id: Str) -> Text {
+  """
+    {guides(paper, side).xml()}<clipPath id="{clip_id}">{clip(paper, side).xml()}</clipPath>
+    <g clip-path="url(#{clip_id})" font-family="Helvetica, Arial, 'Liberation Sans', sans-serif" text-rendering="geometricPrecision">
+    {elements(marks)}</g>
 
     """
 }
@@ -78,7 +84,13 @@ fn hole(paper: Binder, side: Side, y: Int) -> Html {
     """
 }
 
-pub fn element(mark: Mark) -> Html {
+// The Html escapes the labels, and `xml` replaces any character that an XML file can't have.
+pub fn elements(marks: [Mark]) -> Text {
+  written: Html = "{marks.map(element)}"
+  written.xml()
+}
+
+fn element(mark: Mark) -> Html {
   match mark {
     :line(pen, ends) => """
       <line x1="{in_mm(ends.left)}" y1="{in_mm(ends.top)}" x2="{in_mm(ends.right)}" y2="{in_mm(ends.bottom)}" stroke="{pen.color}" stroke-width="{in_mm(pen.thickness)}"/>

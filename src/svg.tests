@@ -26,7 +26,7 @@ test "turned text is rotated about its anchor" {
 
 test "a nested page is the same drawing, with a clip of its own" (label: Label) {
   (side, marks) = (each(Side.all), [Mark.label(label)])
-  nested = nested_page(personal, side, marks, 7, 6000, 19_500).xml()
+  nested = nested_page(personal, side, marks, 7, 6000, 19_500)
   (tag, drawing) = nested.cut('\n')
   expect tag == `<svg x="6" y="19.5" width="95" height="171" viewBox="0 0 95 171">`
   renamed = page(personal, side, marks)
