@@ -54,7 +54,7 @@ pub data Fingerprint { digest: [u8; 32] }
 pub fn fingerprint(document: [u8]) -> Fingerprint {
   var hash = sha256.Sha256(), holes = List<[u8]>()
   for line in document.split('\n') {
-    if line.starts_with(`<circle class="hole"`) { holes.push(line) } else { hash.add(line) }
+    if is_hole(line) { holes.push(line) } else { hash.add(line) }
   }
 
   for line in holes.sorted() { hash.add(line) }
@@ -77,12 +77,16 @@ fn clip(paper: Binder, side: Side) -> Html {
     """
 }
 
+// `fingerprint` finds the holes by `is_hole`, so each needs a line of its own that starts as that
+// expects. It reads the pages that earlier versions saved too.
 fn hole(paper: Binder, side: Side, y: Int) -> Html {
   """
     <circle class="hole" cx="{in_mm(paper.hole_x(side))}" cy="{in_mm(y)}" r="{in_mm(paper.hole_diameter / 2)}" fill="none" stroke="#bcc4cd" stroke-width="0.12"/>
 
     """
 }
+
+fn is_hole(line: [u8]) -> Bool { line.starts_with(`<circle class="hole"`) }
 
 // The Html escapes the labels, and `xml` replaces any character that an XML file can't have.
 pub fn elements(marks: [Mark]) -> Text {

@@ -34,3 +34,9 @@ test "a nested page is the same drawing, with a clip of its own" (label: Label) 
     .replace(`<g clip-path="url(#writing-area`, `<g clip-path="url(#writing-area-7`)
   expect drawing == renamed.cut('\n').1
 }
+
+test "each hole has a line of its own, where a fingerprint finds it" {
+  side = each(Side.all)
+  found = page(personal, side, []).lines().filter(line => is_hole(line))
+  expect found.map(line => "{line}\n") == personal.holes.map(y => hole(personal, side, y).xml())
+}
