@@ -2,7 +2,8 @@
 // Arial and Liberation Sans share. For Armenian and Georgian they come from DejaVu Sans.
 import unicode
 
-// In thousandths of the font's size, from the space to the tilde.
+// Every character's width is in thousandths of the font's size. These are from the space to the
+// tilde.
 const ascii_widths: [Int; 95] = [
   278, 278, 355, 556, 556, 889, 667, 191, 333, 333, 389, 584, 278, 333, 278, 278,
   556, 556, 556, 556, 556, 556, 556, 556, 556, 556, 278, 278, 584, 584, 584, 556,
@@ -12,35 +13,65 @@ const ascii_widths: [Int; 95] = [
   556, 556, 333, 500, 278, 556, 500, 722, 500, 500, 500, 334, 260, 334, 584,
 ]
 
-// This has room for an ideograph too.
+const en_dash_width = 556
+
+// Other widths are estimates, which err on the wide side.
+const small_letter_width = 700
+const capital_width = 1000     // which also does for signs, and for letters with no case
+const extra_wide_width = 1250  // for those that are wider still
+const long_ligature_width = 1600
+const control_sign_width = 1250  // for the sign that's drawn in a control character's place
 const emoji_width = 1250
+const symbol_width = emoji_width  // since many are drawn as emoji; it does for ideographs too
 
-// These need more than the estimates for the rest of their kind.
-const wide_small_letters = "æǽœŵẁẃẅψωώфшщыюљњաթխպտփֆևდთორფღჶ"
-const wider_than_an_em = "ЉЊЮ₧ლ"
+// The claims go by this. Only a character of several bytes may be wider.
+const max_width_per_byte = 1250
 
-// Beyond ASCII this is an estimate, which errs on the wide side for emoji and for those fonts.
-fn char_width(c: Char) -> Int {
-  claim 0 <= result <= emoji_width * c.utf8_size()
+// The characters that `estimated_width` would make too narrow, and the dash between two times. To
+// add a script, measure it in the font that draws it, and put its wide characters here and in
+// lettering.tests.
+table listed_width(c: Char) -> Int? {
+  // Liberation Sans: punctuation and currency
+  '–'               => en_dash_width
+  '₧'               => extra_wide_width
 
-  if c is ' '..='~' { return ascii_widths[Int(c) - Int(' ')] }
-  if c == '–' { return 556 }
-  if c == 'ﬗ' { return 1600 }  // This Armenian ligature is wider even than an emoji.
-  if unicode.category(c) == :control { return emoji_width }  // A sign is drawn in its place.
+  // Liberation Sans: Latin
+  'æ' or 'ǽ' or 'œ' or 'ŵ' or 'ẁ' or 'ẃ' or 'ẅ' => capital_width
+
+  // Liberation Sans: Greek
+  'ψ' or 'ω' or 'ώ' => capital_width
+
+  // Liberation Sans: Cyrillic
+  'ф' or 'ш' or 'щ' or 'ы' or 'ю' or 'љ' or 'њ' => capital_width
+  'Љ' or 'Њ' or 'Ю' => extra_wide_width
+
+  // DejaVu Sans: Armenian
+  'ա' or 'թ' or 'խ' or 'պ' or 'տ' or 'փ' or 'ֆ' or 'և' => capital_width
+  'ﬗ'               => long_ligature_width
+
+  // DejaVu Sans: Georgian
+  'დ' or 'თ' or 'ო' or 'რ' or 'ფ' or 'ღ' or 'ჶ' => capital_width
+  'ლ'               => extra_wide_width
+
+  else              => none
+}
+
+fn estimated_width(c: Char) -> Int {
+  if unicode.category(c) == :control { return control_sign_width }
 
   columns = unicode.char_width(c)
   if columns == 0 { return 0 }
 
   is_past_the_alphabets = c >= '\u{2100}'
-  if columns == 2 or is_past_the_alphabets or wider_than_an_em.chars.any(wide => wide == c) {
-    return emoji_width
-  }
+  if columns == 2 or is_past_the_alphabets { return symbol_width }
+  if unicode.is_lower(c) { small_letter_width } else { capital_width }
+}
 
-  if unicode.is_lower(c) and not wide_small_letters.chars.any(wide => wide == c) {
-    700
-  } else {
-    1000
-  }
+fn char_width(c: Char) -> Int {
+  claim 0 <= result <= max_width_per_byte * c.utf8_size()
+
+  if c is ' '..='~' { return ascii_widths[Int(c) - Int(' ')] }
+  listed_width(c) else estimated_width(c)
 }
 
 // Reports whether this turns the character before it into an emoji, as in ❤️ and 1️⃣.
@@ -53,7 +84,7 @@ pub fn width(text: Str, size: Int) -> Int {
   var before_last = 0, last = 0
   for c in text.chars {
     invariant 0 <= before_last and 0 <= last
-    invariant before_last + last <= emoji_width * (text.size - _rest.size)
+    invariant before_last + last <= max_width_per_byte * (text.size - _rest.size)
 
     if makes_an_emoji(c) {
       last = max(last, emoji_width)
