@@ -23,7 +23,7 @@ pub fn draw(box: Rect, title: Str, time: Str?, em: Int) -> DrawnBox {
   claim timetable(result.marks) == [:box(tint(title), box)]
 
   outline: List<Mark> = [:box(tint(title), box)]
-  small = em * 17 / 20
+  small = lettering.small_size(em)
   for is_turned in [false, true] {
     for size in [em, small] {
       room = Room { box, is_turned, size }

@@ -143,7 +143,7 @@ fn DrawnDay.add_all_day(edit self, titles: [Text], band: Rect, em: Int) {
   @marks.push(:label(Label {
     role: :caption,
     text: "+{titles.size - shown}",
-    size: em * 17 / 20,
+    size: lettering.small_size(em),
     x: band.left + em / 4,
     y: band.bottom - em / 4,
   }))

@@ -97,6 +97,9 @@ pub fn width(text: Str, size: Int) -> Int {
   ((before_last + last) * size).ceil_div(1000)
 }
 
+// Returns the size of small text, where ordinary text's is `em`.
+pub fn small_size(em: Int) -> Int { em * 17 / 20 }
+
 // Returns the distance from one line of text to the next.
 pub fn line_height(size: Int) -> Int { size * 6 / 5 }
 

@@ -84,7 +84,7 @@ fn day_cell(date: Date, agenda: Agenda, cell: Rect, em: Int) -> List<Mark> {
   entries = agenda.all_day.map(title => (title, title))
     + agenda.bookings.map(each => (each.title, "{each.part.short_time()} {each.title}"))
   area = Rect { ..cell.grown(-em / 5), top: cell.top + em * 19 / 10 }
-  (size, row_height) = (em * 17 / 20, em * 5 / 4)
+  (size, row_height) = (lettering.small_size(em), em * 5 / 4)
   rows = area.height() / row_height
   shown = if entries.size > rows { rows - 1 } else { entries.size }
   for row, (title, summary) in entries[..shown] {
