@@ -3,14 +3,12 @@
 each line, which has to lie within its box or the week's list."""
 import html
 import json
-import os
 import random
 import re
-import shutil
-import subprocess
-import sys
 import unicodedata
 from pathlib import Path
+
+from plumbing import make_pages, run_chromium, skip_without_chromium
 
 SCRIPTS = [
     [chr(code) for code in range(0x10000) if unicodedata.name(chr(code), "").startswith(script)]
@@ -72,24 +70,15 @@ def check(page):
         times = rng.choice(["all day"] + [f"{hour}:00-{hour + n}:{n + 1}0" for n in (0, 1, 2)] * 3)
         lines.append(f"2027-0{rng.randint(3, 5)}-{rng.randint(1, 30):02} | {times} | {name}")
 
-    Path("planner.txt").write_text("\n".join(lines))
-    subprocess.run([os.environ["PROGRAM"], "planner.txt", "--out", "pages"], check=True)
+    make_pages(lines)
     pages = "".join(path.read_text() for path in sorted(Path("pages").iterdir()))
     Path("all.html").write_text(f"<meta charset=utf-8><body>{pages}<script>{MEASURE}</script>")
-    options = ["--headless", "--no-sandbox", "--user-data-dir=profile", "--dump-dom"]
-    run = subprocess.run(["chromium", *options, "all.html"], check=True, capture_output=True, timeout=120)
-    found = json.loads(html.unescape(re.search(r"<body>(\{.*\})", run.stdout.decode())[1]))
+    document = run_chromium("--dump-dom", "all.html")
+    found = json.loads(html.unescape(re.search(r"<body>(\{.*\})", document)[1]))
     assert min(found["measured"].values()) > 100, found["measured"]
     assert not found["strays"], (len(found["strays"]), found["strays"][:3])
 
 
-def has_font(family):
-    return shutil.which("fc-list") and subprocess.run(["fc-list", "-q", family]).returncode == 0
-
-
-if not (shutil.which("chromium") and has_font("DejaVu Sans") and has_font("Liberation Sans")):
-    Path(os.environ["SKIP_FILE"]).write_text("it needs chromium, DejaVu Sans and Liberation Sans")
-    sys.exit()
-
+skip_without_chromium(fonts=["DejaVu Sans", "Liberation Sans"])
 for page in ["67 x 105", "95 x 171", "210 x 297"]:
     check(page)

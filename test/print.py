@@ -1,12 +1,10 @@
 #!/usr/bin/env python3
 """Prints sheets.html from $PROGRAM to a PDF with Chromium, and measures where the pages came out."""
-import os
 import re
-import shutil
-import subprocess
-import sys
 import zlib
 from pathlib import Path
+
+from plumbing import make_pages, run_chromium, skip_without_chromium
 
 MM_PER_POINT = 25.4 / 72
 
@@ -17,8 +15,7 @@ def is_near(found, expected, tolerance):
 
 def printed_sides():
     """Returns each side's size, and the left, top, width and height of each page on it, in mm."""
-    options = ["--headless", "--no-sandbox", "--user-data-dir=profile", "--print-to-pdf=out.pdf"]
-    subprocess.run(["chromium", *options, "pages/sheets.html"], check=True, capture_output=True, timeout=120)
+    run_chromium("--print-to-pdf=out.pdf", "pages/sheets.html")
     pdf = Path("out.pdf").read_bytes()
     for *size, number in re.findall(rb"/MediaBox \[0 0 (\S+) (\S+)\]\s*/Contents (\d+)", pdf):
         stream = re.search(rb"\n" + number + rb" 0 obj.*?stream\n(.*?)\nendstream", pdf, re.S)[1]
@@ -37,11 +34,13 @@ def printed_sides():
 
 def check(page, sheet_name, sheet):
     print(page, "on", sheet_name)
-    Path("planner.txt").write_text(
-        f"dates: 2027-01-01 to 2027-02-10\npage: {page[0]} x {page[1]} mm\nholes: 30 mm\n"
-        f"hole inset: 6 mm\nsheet: {sheet_name}\n"
-    )
-    subprocess.run([os.environ["PROGRAM"], "planner.txt", "--out", "pages"], check=True)
+    make_pages([
+        "dates: 2027-01-01 to 2027-02-10",
+        f"page: {page[0]} x {page[1]} mm",
+        "holes: 30 mm",
+        "hole inset: 6 mm",
+        f"sheet: {sheet_name}",
+    ])
     sides = Path("pages/sheets.html").read_text().split("<svg class=")[1:]
     for side, (size, printed) in zip(sides, printed_sides(), strict=True):
         assert is_near(size, sheet, 0.25), size  # Chromium rounds the paper's size.
@@ -51,10 +50,7 @@ def check(page, sheet_name, sheet):
             assert is_near(found, (float(x), float(y), *page), 0.02), found
 
 
-if not shutil.which("chromium"):
-    Path(os.environ["SKIP_FILE"]).write_text("there's no chromium on the PATH")
-    sys.exit()
-
+skip_without_chromium()
 check((95, 171), "A4", (297, 210))
 check((95, 171), "A3", (297, 420))
 check((210, 297), "A4", (210, 297))  # These pages reach every edge, where a browser might add a side.

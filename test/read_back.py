@@ -4,16 +4,16 @@ would. The expected dates come from Python's calendar, and nothing here shares t
 import calendar
 import itertools
 import math
-import os
 import random
 import re
-import subprocess
 import xml.etree.ElementTree as xml
 from collections import Counter, defaultdict, namedtuple
 from datetime import date, timedelta
 from fractions import Fraction
 from functools import cache
 from pathlib import Path
+
+from plumbing import make_pages
 
 SVG = "{http://www.w3.org/2000/svg}"
 DAY = timedelta(1)
@@ -381,9 +381,7 @@ def check_planner(seed):
         for day, part in parts:
             agendas[day].append(part)
 
-    Path("planner.txt").write_text("\n".join(lines))
-    subprocess.run([os.environ["PROGRAM"], "planner.txt", "--out", "pages"], check=True)
-
+    make_pages(lines)
     pages = [Page(path) for path in sorted(Path("pages").iterdir())]
     assert [page.number for page in pages] == list(range(1, len(pages) + 1))
     assert len(pages) % 2 == 0

@@ -3,13 +3,13 @@
 its owner would. Nothing here shares the program's code. Lengths are in millimeters."""
 import itertools
 import math
-import os
 import random
-import subprocess
 import xml.etree.ElementTree as xml
 from collections import defaultdict
 from fractions import Fraction
 from pathlib import Path
+
+from plumbing import run_planner
 
 NAMED = {"A3": (297, 420), "a4": (210, 297), "Letter": (Fraction("215.9"), Fraction("279.4"))}
 MICROMETER = Fraction(1, 1000)
@@ -109,11 +109,6 @@ def check_sheets(files, page, sheet, columns, rows, printer_margin):
         assert contents(each, each.find("clipPath").get("id")) == contents(own, "writing-area")
 
 
-def run_program(*options):
-    command = [os.environ["PROGRAM"], "planner.txt", "--out", "pages", *options]
-    return subprocess.run(command, capture_output=True, text=True)
-
-
 def random_reprint(rng, count):
     """Returns a list for --reprint, and the pages that it should give."""
     items, pages = [], set()
@@ -141,13 +136,18 @@ def check_planner(seed):
     margin, printer_margin = rng.choice([0, 4, 5, 7]), rng.choice([0, 5, 5, Fraction("6.35"), 20])
     size = [rng.randrange(90_000, 600_000) * MICROMETER for _ in range(2)]
     name, size = rng.choice([*NAMED.items(), (written(*size), size)])
-    Path("planner.txt").write_text(
-        f"sheet: {name}\npage: {written(*page)}\nholes: 30, 60 mm\nhole inset: 6 mm\n"
-        f"margin: {written(margin)}\nprinter margin: {written(printer_margin)}\n"
-        f"dates: 2027-01-01 to 2027-{rng.randint(1, 4):02}-{rng.randint(1, 28):02}\n"
-        "title: <Ada> & 会議\nevery Fri | 22:00-6:00 | Night shift\n"
-    )
-    run = run_program()
+    lines = [
+        f"sheet: {name}",
+        f"page: {written(*page)}",
+        "holes: 30, 60 mm",
+        "hole inset: 6 mm",
+        f"margin: {written(margin)}",
+        f"printer margin: {written(printer_margin)}",
+        f"dates: 2027-01-01 to 2027-{rng.randint(1, 4):02}-{rng.randint(1, 28):02}",
+        "title: <Ada> & 会議",
+        "every Fri | 22:00-6:00 | Night shift",
+    ]
+    run = run_planner(lines)
 
     ways = [
         (edge, sheet, *(how_many(*pair, margin, printer_margin) for pair in zip(page, sheet)))
@@ -174,7 +174,7 @@ def check_planner(seed):
 
     before = {file: file.read_bytes() for file in files}
     listed, held = random_reprint(rng, len(files))
-    run = run_program("--reprint", listed)
+    run = run_planner(lines, "--reprint", listed)
     check_run(run, [files[number - 1] for number in held], f"It holds pages {as_ranges(held)}.\n")
     assert {file: file.read_bytes() for file in Path("pages").glob("*.svg")} == before
 

@@ -2,11 +2,10 @@
 """Gives $PROGRAM random repeats on numbered days, and checks that it warns of just those that pass
 over a month's end. The months' lengths come from Python's calendar."""
 import calendar
-import os
 import random
-import subprocess
 from datetime import date, timedelta
-from pathlib import Path
+
+from plumbing import make_pages
 
 DAY = timedelta(1)
 
@@ -57,9 +56,7 @@ def check_planner(seed):
             expected.append(f"'{name}' skips months with no day {number}; 'last day' doesn't")
 
     lines += ["fifth Friday of each month | all day | Club", "last day of each month | all day | Pay"]
-    Path("planner.txt").write_text("\n".join(lines))
-    command = [os.environ["PROGRAM"], "planner.txt", "--out", "pages"]
-    run = subprocess.run(command, check=True, capture_output=True, text=True)
+    run = make_pages(lines)
     warnings = [line.removeprefix("planner: warning: ") for line in run.stderr.splitlines()]
     assert warnings[:len(expected)] == expected, (warnings[:1], expected[:1])
     assert all(line.endswith("any of the planner's dates") for line in warnings[len(expected):])
