@@ -5,7 +5,7 @@ import itertools
 import math
 import random
 import xml.etree.ElementTree as xml
-from collections import defaultdict
+from collections import defaultdict, namedtuple
 from fractions import Fraction
 from pathlib import Path
 
@@ -13,6 +13,12 @@ from plumbing import run_planner
 
 NAMED = {"A3": (297, 420), "a4": (210, 297), "Letter": (Fraction("215.9"), Fraction("279.4"))}
 MICROMETER = Fraction(1, 1000)
+
+# A planner file's lines, and the sizes in them. `sheet` may be either way round.
+Planner = namedtuple("Planner", "lines page sheet margin printer_margin")
+
+# How the pages should lie. `sheet` is the way round that it's printed, and turns over on `edge`.
+Grid = namedtuple("Grid", "edge sheet columns rows")
 
 
 def numbers(element, *keys):
@@ -27,12 +33,42 @@ def counted(count, noun):
     return f"{count} {noun}" + "s" * (count != 1)
 
 
+def random_planner(rng):
+    page = rng.choice([(67, 105), (95, 171), (148, 210), (190, 90), (105, 99)])
+    page = tuple(length + rng.choice([0, 0, rng.randrange(9000)]) * MICROMETER for length in page)
+    margin, printer_margin = rng.choice([0, 4, 5, 7]), rng.choice([0, 5, 5, Fraction("6.35"), 20])
+    size = [rng.randrange(90_000, 600_000) * MICROMETER for _ in range(2)]
+    name, size = rng.choice([*NAMED.items(), (written(*size), size)])
+    lines = [
+        f"sheet: {name}",
+        f"page: {written(*page)}",
+        "holes: 30, 60 mm",
+        "hole inset: 6 mm",
+        f"margin: {written(margin)}",
+        f"printer margin: {written(printer_margin)}",
+        f"dates: 2027-01-01 to 2027-{rng.randint(1, 4):02}-{rng.randint(1, 28):02}",
+        "title: <Ada> & 会議",
+        "every Fri | 22:00-6:00 | Night shift",
+    ]
+    return Planner(lines, page, size, margin, printer_margin)
+
+
 def how_many(page, sheet, margin, printer_margin):
     def fits(count):
         border = Fraction(sheet - count * page, 2)
         return border >= 0 and border + margin >= printer_margin
 
     return next(count for count in itertools.count() if not fits(count + 1))
+
+
+def best_grid(planner):
+    def turned(edge, sheet):
+        pairs = zip(planner.page, sheet)
+        return Grid(edge, sheet, *(how_many(*pair, planner.margin, planner.printer_margin) for pair in pairs))
+
+    short, long = sorted(planner.sheet)
+    ways = [turned("long", (short, long)), turned("short", (long, short))]
+    return max(ways, key=lambda grid: grid.columns * grid.rows)  # A tie gives the first.
 
 
 def contents(page, clip):
@@ -66,7 +102,9 @@ def check_marks(side, xs, ys, sheet, printer_margin):
     ]
 
 
-def check_sheets(files, page, sheet, columns, rows, printer_margin):
+def check_sheets(files, planner, grid):
+    page, printer_margin = planner.page, planner.printer_margin
+    _, sheet, columns, rows = grid
     html = Path("pages/sheets.html").read_text()
     assert f"size: {float(sheet[0]):.10g}mm {float(sheet[1]):.10g}mm;" in html
     sides = xml.fromstring(html[html.index("<body>"):html.index("</html>")])
@@ -128,55 +166,39 @@ def as_ranges(pages):
     return ", ".join(f"{first}-{last}" for first, last in zip(firsts, lasts))
 
 
+def check_summary(run, page_count, printed_count, grid, third_line=""):
+    places = grid.columns * grid.rows
+    used = counted(math.ceil(printed_count / 2 / places), "sheet")
+    assert (run.returncode, run.stderr) == (0, "")
+    assert run.stdout == (
+        f"Saved {page_count} pages, and sheets.html with {used}, {counted(places, 'page')} to a side.\n"
+        f"Print it at actual size, on both sides, turning over on the {grid.edge} edge.\n{third_line}"
+    )
+
+
+def check_reprint(rng, files, planner, grid):
+    before = {file: file.read_bytes() for file in files}
+    listed, held = random_reprint(rng, len(files))
+    run = run_planner(planner.lines, "--reprint", listed)
+    check_summary(run, len(files), len(held), grid, f"It holds pages {as_ranges(held)}.\n")
+    check_sheets([files[number - 1] for number in held], planner, grid)
+    assert {file: file.read_bytes() for file in Path("pages").glob("*.svg")} == before
+
+
 def check_planner(seed):
     print("seed", seed)
     rng = random.Random(seed)
-    page = rng.choice([(67, 105), (95, 171), (148, 210), (190, 90), (105, 99)])
-    page = tuple(length + rng.choice([0, 0, rng.randrange(9000)]) * MICROMETER for length in page)
-    margin, printer_margin = rng.choice([0, 4, 5, 7]), rng.choice([0, 5, 5, Fraction("6.35"), 20])
-    size = [rng.randrange(90_000, 600_000) * MICROMETER for _ in range(2)]
-    name, size = rng.choice([*NAMED.items(), (written(*size), size)])
-    lines = [
-        f"sheet: {name}",
-        f"page: {written(*page)}",
-        "holes: 30, 60 mm",
-        "hole inset: 6 mm",
-        f"margin: {written(margin)}",
-        f"printer margin: {written(printer_margin)}",
-        f"dates: 2027-01-01 to 2027-{rng.randint(1, 4):02}-{rng.randint(1, 28):02}",
-        "title: <Ada> & 会議",
-        "every Fri | 22:00-6:00 | Night shift",
-    ]
-    run = run_planner(lines)
-
-    ways = [
-        (edge, sheet, *(how_many(*pair, margin, printer_margin) for pair in zip(page, sheet)))
-        for edge, sheet in [("long", (min(size), max(size))), ("short", (max(size), min(size)))]
-    ]
-    edge, sheet, columns, rows = max(ways, key=lambda way: way[2] * way[3])  # A tie gives the first.
-    if columns * rows == 0:
+    planner = random_planner(rng)
+    grid = best_grid(planner)
+    run = run_planner(planner.lines)
+    if grid.columns * grid.rows == 0:
         assert run.returncode == 1 and "planner.txt:1: the page doesn't fit" in run.stderr
         return
 
     files = sorted(Path("pages").glob("*.svg"))
-
-    def check_run(run, printed, third_line):
-        used = counted(math.ceil(len(printed) / 2 / (columns * rows)), "sheet")
-        assert (run.returncode, run.stderr) == (0, "")
-        assert run.stdout == (
-            f"Saved {len(files)} pages, and sheets.html with {used}, "
-            f"{counted(columns * rows, 'page')} to a side.\n"
-            f"Print it at actual size, on both sides, turning over on the {edge} edge.\n{third_line}"
-        )
-        check_sheets(printed, page, sheet, columns, rows, printer_margin)
-
-    check_run(run, files, "")
-
-    before = {file: file.read_bytes() for file in files}
-    listed, held = random_reprint(rng, len(files))
-    run = run_planner(lines, "--reprint", listed)
-    check_run(run, [files[number - 1] for number in held], f"It holds pages {as_ranges(held)}.\n")
-    assert {file: file.read_bytes() for file in Path("pages").glob("*.svg")} == before
+    check_summary(run, len(files), len(files), grid)
+    check_sheets(files, planner, grid)
+    check_reprint(rng, files, planner, grid)
 
 
 for seed in range(120):
